@@ -119,9 +119,9 @@ pub const floors: List<Floor> = [
           Y       |   Y
       @>--a       >---c
           N           N
-          |     >-----|---f>--2
-          |     |     |
-          >---d>^     >---g>--3
+          |       >---|---f>--2
+          |       |   |
+          >---d>--^   >---g>--3
       """,
     [
       :junction(:contains('l')), :station(:clip_first), :junction(:ends_with('s')),
@@ -212,11 +212,11 @@ pub const floors: List<Floor> = [
     """
               >---c>--v   >---g>--1
               Y       |   Y
-      @>--a>--bNv     >---fN--h>--2
-            v---<     |
-            >-dY--e>--^   >---k>--3
-              N           Y
-              >---i>------jN--l>--4
+      @>--a>--b   e>-->---fN--h>--2
+              N   Y
+              >---d       >---k>--3
+                  N       Y
+                  >---i>--jN--l>--4
       """,
     [
       :station(:next_vowel), :junction(:starts_with('s')), :station(:clip_last),

@@ -31,6 +31,8 @@ pub fn Site.tubes(self) -> List<Tube> {
   }
 }
 
+pub fn Plan.tubes(self) -> List<Tube> { [@inlet] + @sites.flat_map(site => site.tubes()) }
+
 // Returns none unless there's a fitting of the right kind for each site.
 pub fn Plan.fit(self, fittings: [Fitting]) -> Maze? {
   if fittings.size != @sites.size { return none }
