@@ -19,7 +19,10 @@
   --radius: 6px;
 }
 
-body { background: var(--wood) }
+body, .office { background: var(--wood) }
+
+.office { display: flex; flex-direction: column; min-height: 100dvh }
+.office > main { display: flex; flex: 1; flex-direction: column }
 
 .masthead {
   padding: 8px 20px;
@@ -29,9 +32,69 @@ body { background: var(--wood) }
 
 /* The tubes run over a wall of dark green bricks. */
 .stage {
+  display: flex;
+  flex: 1;
+  flex-direction: column;
   background:
     radial-gradient(ellipse at 50% 40%, #7fd0b01c, #0006),
     url(/bricks.svg) #172e2b;
 }
 
-.stage > svg { display: block; width: 100%; height: 560px; user-select: none }
+.remark { margin: 0; padding: 10px 16px 0; color: #e9e2cc; font-size: 1.05rem; font-style: italic; text-align: center }
+
+/* The picture takes whatever height the rest of the page leaves. */
+.board { position: relative; flex: 1; min-height: 340px; margin: 0 10px 6px }
+.board > svg { position: absolute; width: 100%; height: 100%; overflow: visible; user-select: none }
+
+.counter {
+  display: grid;
+  grid-template-columns: minmax(0, 25rem) minmax(0, 26rem) minmax(0, 30rem);
+  gap: 14px;
+  justify-content: center;
+  min-height: 216px;
+  padding: 12px 16px;
+  border-top: 4px solid var(--brass-dark);
+  background: linear-gradient(#4d2f1b, #382214);
+}
+
+.paper {
+  padding: 10px 16px;
+  border-radius: 3px;
+  background: var(--paper);
+  color: var(--ink);
+  box-shadow: 0 3px 8px #0008;
+}
+
+.paper h2 {
+  margin: 0 0 4px;
+  color: var(--faded-ink);
+  font-size: 0.8rem;
+  letter-spacing: 0.14em;
+  text-transform: uppercase;
+}
+
+.word { font: bold 1.1rem var(--font-typed); letter-spacing: 0.04em }
+
+.brass {
+  border: 2px solid var(--brass-dark);
+  background: linear-gradient(var(--brass-light), var(--brass));
+  color: #33230a;
+  font-weight: bold;
+  text-decoration: none;
+}
+
+.brass:hover { filter: brightness(1.08) }
+
+@media (max-width: 1000px) {
+  .counter { grid-template-columns: 1fr 1fr }
+  .counter > .slip { grid-column: 1 / -1 }
+}
+
+/* A phone gets the tall picture, and the field stays in reach while that scrolls. */
+@media (max-width: 760px) and (orientation: portrait) {
+  .board { min-height: 0; margin: 0 2px 6px }
+  .board > svg { position: static; display: block; max-height: 88dvh }
+  .counter { display: flex; flex-direction: column; padding: 10px }
+  .counter > .sender { order: -2 }
+  .counter > .slip { order: -1 }
+}

@@ -1,10 +1,11 @@
-import router
 import widgets/tooltips
-import ./building/floors { floors }
+import ./counter/orders { Orders }
+import ./counter/sender { Sender }
+import ./counter/slip { Slip }
+import ./game
 import ./picture/board { Board }
 import ./picture/layout { Layout }
 
-live number = (router.query("floor")?.to_int() else 1).clamp(1, floors.size)
 var layout = layout_for_window()
 
 fn layout_for_window() -> Layout {
@@ -23,8 +24,10 @@ view Page() {
     <header class="masthead"><h1>"The Meddling Message Tubes"</h1></header>
     <main>
       <div class="stage">
-        <Board floor={floors[@number - 1]} number={@number} layout={@layout}/>
+        <p class="remark">{game.floor.remark}</p>
+        <div class="board"><Board layout={@layout}/></div>
       </div>
+      <div class="counter"><Orders/><Sender/><Slip/></div>
     </main>
     <tooltips.Tooltips/>
   </div>

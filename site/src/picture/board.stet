@@ -1,29 +1,37 @@
 // The whole picture of a floor.
-import ../building/clerks { clerk_at }
-import ../building/floors { Floor }
+import ../game
 import ./layout { Layout }
 import ./machines { MachinePicture }
-import ./room { Room }
+import ./room { Mood, Room }
 import ./tubes { Inlet, Tubes }
 
-pub view Board(floor: Floor, number: Int, layout: Layout) {
-  corner = layout.far_corner(floor.plan)
+pub view Board(layout: Layout) {
+  (plan, puzzle) = (game.floor.plan, game.floor.puzzle)
+  corner = layout.far_corner(plan)
 
-  <svg viewBox="0 0 {corner.x} {corner.y}" role="img" aria-label="The tubes of {floor.title}">
-    <Tubes plan={floor.plan} layout={layout}/>
-    <Inlet plan={floor.plan} layout={layout}/>
-    for i, site in floor.plan.sites key i {
-      <MachinePicture machine={floor.puzzle.maze.machines[i]} site={site} layout={layout}/>
+  <svg viewBox="0 0 {corner.x} {corner.y}" role="img" aria-label="The tubes of {game.floor.title}">
+    <Tubes plan={plan} layout={layout}/>
+    <Inlet plan={plan} layout={layout}/>
+    for i, site in plan.sites key i {
+      <MachinePicture machine={puzzle.maze.machines[i]} site={site} layout={layout}/>
     }
-    for desk, order in floor.puzzle.orders key desk {
-      <g transform={layout.room(floor.plan.desks[desk]).translation()}>
+    for desk, order in puzzle.orders key desk {
+      <g transform={layout.room(plan.desks[desk]).translation()}>
         <Room
-          clerk={clerk_at(number, desk)}
+          clerk={game.clerk(desk)}
           wanted={order.wanted}
-          is_filled={false}
-          mood={:waiting}
+          is_filled={game.logbook.is_filled(puzzle, desk)}
+          mood={mood_at(desk)}
         />
       </g>
     }
   </svg>
+}
+
+fn mood_at(desk: Size) -> Mood {
+  if game.trip is some(trip) and trip.ending is :arrived(reached, _) and reached == desk {
+    return if game.floor.puzzle.filled_desk(trip.word) is none { :puzzled } else { :pleased }
+  }
+
+  if game.logbook.is_filled(game.floor.puzzle, desk) { :pleased } else { :waiting }
 }

@@ -14,7 +14,7 @@ pub type Logbook {
   hinted_desks: List<Size> = [],
 }
 
-Logbook is Json
+pub Logbook is Json
 
 pub fn Logbook.new() -> Logbook { Logbook {} }
 

@@ -1,0 +1,57 @@
+// The form that a word is sent from.
+import ../game
+import ../rules/dictionary { Word }
+import ./typing { read_typed }
+
+const most_recent_words = 7
+
+pub view Sender() {
+  var typed = ""
+  var complaint: Text? = none
+
+  fn submit() {
+    match read_typed(@typed) {
+      :refused(reason) => @complaint = reason
+      :word(word) => {
+        @typed = ""
+        @complaint = none
+        game.send(word)
+      }
+    }
+  }
+
+  <section class="paper sender">
+    <form on.submit={submit()}>
+      <label for="word">"Type a word that will arrive as a desk wants it"</label>
+      <div class="keys">
+        <input
+          id="word"
+          value={edit @typed}
+          on.input={@complaint = none}
+          aria-invalid={@complaint is not none}
+          aria-describedby="complaint"
+          autocomplete="off"
+          autocapitalize="characters"
+          spellcheck="false"
+          enterkeyhint="send"
+        />
+        <button class="brass">"Send"</button>
+      </div>
+      <p id="complaint" role="alert">{@complaint else ""}</p>
+    </form>
+    <RecentWords/>
+  </section>
+}
+
+view RecentWords() {
+  words = game.logbook.sent.reversed().filter_map(text => Word.of(text))
+
+  if words.is_empty() { return }
+
+  <p class="recent">
+    "Send again:"
+    for word in words[..min(words.size, most_recent_words)] {
+      <button class="link" on.click={game.send(word)}>{word.upper_ascii()}</button>
+    }
+  </p>
+}

@@ -1,0 +1,56 @@
+// The tracking slip, which tells the story of the latest canister.
+import ../game
+import ../rules/maze { Stop, Trip }
+import ../wording
+
+pub view Slip() {
+  <section class="paper slip">
+    <h2>"Tracking slip"</h2>
+    if game.trip is some(trip) {
+      <ol>
+        <li><small>"you sent"</small><b class="word">{trip.word.upper_ascii()}</b></li>
+        for i, stop in trip.stops key i { <Entry stop={stop}/> }
+      </ol>
+    } else {
+      <p class="blank">
+        "Nothing is in the tubes. Send any word to see where it goes, since a miss costs nothing."
+      </p>
+    }
+    <p role="status">
+      if game.trip is some(trip) { {verdict(trip)} }
+    </p>
+  </section>
+}
+
+view Entry(stop: Stop) {
+  <li>
+    match game.floor.puzzle.maze.machines[stop.machine] {
+      :station(change, _) => {
+        <small>{wording.plate(change)}</small>
+        <b class="word">{stop.text_out.upper_ascii()}</b>
+      }
+      :junction(question, _, _) => {
+        (small, large) = wording.sign(question)
+        <small>"{small} {large}"</small>
+        <i>
+          if question.is_true_of(stop.word_in) { "yes" } else { "no" }
+        </i>
+      }
+    }
+  </li>
+}
+
+fn verdict(trip: Trip) -> Text {
+  match trip.ending {
+    :burst("") => "Pop! There wasn’t a letter left, so the canister burst."
+    :burst(scraps) => "Pop! {scraps.upper_ascii()} isn’t a word here, so the canister burst."
+    :arrived(desk, word) => {
+      (name, wanted) = (game.clerk(desk).title, game.floor.puzzle.orders[desk].wanted)
+      if game.floor.puzzle.filled_desk(trip.word) is none {
+        "{name} got {word.upper_ascii()}, but asked for {wanted.upper_ascii()}."
+      } else {
+        "Delivered! {name} got {word.upper_ascii()}."
+      }
+    }
+  }
+}

@@ -1,0 +1,80 @@
+import test_tabs { css, open_tab, role }
+import ./playing { field, orders, play, slip, verdict }
+
+with test_tabs
+
+test "the right word fills an order, and only that one" {
+  tab = open_tab("/")
+  expect orders(tab) == ["Miss Pym wants RAIN", "Mr. Okoro wants STAR"]
+  play(tab, "Rats ")
+  expect slip(tab) == "you sent | RATS | ends in S? | yes | reverse | STAR"
+  expect verdict(tab) == "Delivered! Mr. Okoro got STAR."
+  expect orders(tab) == ["Miss Pym wants RAIN", "Mr. Okoro has STAR, from RATS"]
+  expect tab.texts(css(".room.filled.pleased .wanted")) == ["STAR"]
+  expect tab.value(field) == ""
+}
+
+test "any word that delivers the order is accepted" {
+  tab = open_tab("/")
+  word = each("TRAIN", "BRAIN", "DRAIN", "GRAIN")
+  play(tab, word)
+  expect orders(tab)[0] == "Miss Pym has RAIN, from {word}"
+}
+
+test "the wrong word puzzles the clerk that it reaches" {
+  tab = open_tab("/")
+  play(tab, "plane")
+  expect verdict(tab) == "Miss Pym got LANE, but asked for RAIN."
+  expect tab.texts(css(".room.puzzled .name")) == ["Miss Pym"]
+  expect orders(tab) == ["Miss Pym wants RAIN", "Mr. Okoro wants STAR"]
+}
+
+test "a canister bursts where its contents stop being a word" {
+  tab = open_tab("/?floor=3")
+  play(tab, "tube")
+  expect slip(tab) == "you sent | TUBE | reverse | EBUT"
+  expect verdict(tab) == "Pop! EBUT isn’t a word here, so the canister burst."
+}
+
+test "a canister bursts when its only letter is clipped" {
+  tab = open_tab("/")
+  play(tab, "a")
+  expect verdict(tab) == "Pop! There wasn’t a letter left, so the canister burst."
+}
+
+test "a junction is asked about the word as it is by then" {
+  tab = open_tab("/?floor=5")
+
+  // OPEN has an O, but not once it's been clipped.
+  play(tab, "open")
+  expect slip(tab)
+    == "you sent | OPEN | clip first | PEN | contains O? | no | starts with A–M? | no | next vowel | PIN"
+}
+
+test "a word that isn't listed is kept in the field, and isn't sent" {
+  tab = open_tab("/")
+  play(tab, "zrain")
+  expect tab.texts(css("#complaint")) == ["ZRAIN isn’t in the office dictionary."]
+  expect tab.value(field) == "zrain" and slip(tab) == ""
+  tab.type(field, "train")
+  expect tab.texts(css("#complaint")).join("") == ""
+}
+
+test "deliveries outlast a reload, and belong to their own floor" {
+  tab = open_tab("/")
+  play(tab, "rats")
+  tab.reload()
+  expect orders(tab)[1] == "Mr. Okoro has STAR, from RATS"
+  tab.visit("/?floor=12")
+  expect orders(tab)[3] == "Ms. Bell wants STAR"
+  expect tab.count(css(".recent")) == 0
+}
+
+test "an earlier word can be sent again" {
+  tab = open_tab("/")
+  play(tab, "pots")
+  play(tab, "plane")
+  expect tab.texts(css(".recent button")) == ["PLANE", "POTS"]
+  tab.click("POTS")
+  expect slip(tab).starts_with("you sent | POTS")
+}
