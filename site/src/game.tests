@@ -1,5 +1,5 @@
-import test_tabs { css, open_tab, role }
-import ./playing { field, orders, play, slip, verdict }
+import test_tabs { BrowserTab, becomes_true, css, open_tab, wait }
+import ./playing { field, launch, orders, play, slip, verdict }
 
 with test_tabs
 
@@ -53,7 +53,7 @@ test "a junction is asked about the word as it is by then" {
 
 test "a word that isn't listed is kept in the field, and isn't sent" {
   tab = open_tab("/")
-  play(tab, "zrain")
+  launch(tab, "zrain")
   expect tab.texts(css("#complaint")) == ["ZRAIN isn’t in the office dictionary."]
   expect tab.value(field) == "zrain" and slip(tab) == ""
   tab.type(field, "train")
@@ -77,4 +77,64 @@ test "an earlier word can be sent again" {
   expect tab.texts(css(".recent button")) == ["PLANE", "POTS"]
   tab.click("POTS")
   expect slip(tab).starts_with("you sent | POTS")
+}
+
+fn letters_in_view(tab: BrowserTab) -> Text { tab.texts(css(".letters .tile")).join("") }
+
+test "the word is in view all the way, and nothing is given away before it lands" {
+  tab = open_tab("/?floor=3")
+  launch(tab, "stink")
+  var seen = List<Text>()
+  while tab.is_visible("Skip ahead") {
+    expect verdict(tab) == "" and orders(tab)[0].ends_with("wants KNOTS")
+    if tab.count(css(".canister")) == 1 and seen.last() != letters_in_view(tab) {
+      seen.push(letters_in_view(tab))
+    }
+
+    wait(100ms)
+  }
+
+  expect seen == ["STINK", "KNITS", "KNOTS"]
+  expect orders(tab)[0].ends_with("has KNOTS, from STINK")
+  expect tab.texts(css(".label")) == ["KNITS", "KNOTS"]
+  expect tab.count(css(".trail")) == 4
+}
+
+test "the burst is drawn at the station that spoiled the word" {
+  tab = open_tab("/?floor=3")
+
+  // WOLF is reversed to FLOW, and the lower station turns that into FLUW.
+  launch(tab, "wolf")
+  expect becomes_true(6s, () => tab.count(css(".blast")) == 1)
+  expect tab.attribute(css("g:has(> .blast)"), "transform") == "translate(600.0 400.0)"
+  wait(1s)
+  expect tab.texts(css(".label.torn")) == ["FLUW"] and tab.count(css(".blast")) == 0
+}
+
+test "a second word can be sent while the first is on its way" {
+  tab = open_tab("/")
+  launch(tab, "rats")
+  wait(500ms)
+  launch(tab, "train")
+  expect orders(tab) == ["Miss Pym wants RAIN", "Mr. Okoro has STAR, from RATS"]
+  wait(6s)
+  expect orders(tab) == ["Miss Pym has RAIN, from TRAIN", "Mr. Okoro has STAR, from RATS"]
+}
+
+test "pressing Enter twice sends once, with no complaint" {
+  tab = open_tab("/")
+  launch(tab, "rats")
+  tab.press("enter")
+  expect tab.texts(css("#complaint")).join("") == "" and tab.is_visible("Skip ahead")
+  wait(6s)
+  tab.press("enter")
+  expect tab.texts(css("#complaint")) == ["Type a word first."]
+}
+
+test "a reload in mid-flight loses nothing" {
+  tab = open_tab("/")
+  launch(tab, "rats")
+  wait(500ms)
+  tab.reload()
+  expect orders(tab)[1] == "Mr. Okoro has STAR, from RATS"
 }

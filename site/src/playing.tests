@@ -1,10 +1,16 @@
-import test_tabs { BrowserTab, css, role }
+import test_tabs { BrowserTab, css }
 
 pub const field = "Type a word that will arrive as a desk wants it"
 
-pub fn play(tab: BrowserTab, word: Str) {
+pub fn launch(tab: BrowserTab, word: Str) {
   tab.type(field, word)
   tab.press("enter")
+}
+
+// Sends a word, and skips to the end of its trip.
+pub fn play(tab: BrowserTab, word: Str) {
+  launch(tab, word)
+  tab.click("Skip ahead")
 }
 
 pub fn orders(tab: BrowserTab) -> List<Text> { tab.texts(css(".orders .request")) }

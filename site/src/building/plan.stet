@@ -31,6 +31,20 @@ pub fn Site.tubes(self) -> List<Tube> {
   }
 }
 
+pub fn Site.tube_to(self, place: Place) -> Tube {
+  @tubes().first_where(tube => tube.to == place) else panic("the maze wasn't made from this plan")
+}
+
+// This is in cells.
+pub fn Tube.length(self) -> Int {
+  List
+    .filled_by(@corners.size - 1, i => {
+      (from, to) = (@corners[i], @corners[i + 1])
+      (to.column - from.column).abs() + (to.row - from.row).abs()
+    })
+    .sum()
+}
+
 pub fn Plan.tubes(self) -> List<Tube> { [@inlet] + @sites.flat_map(site => site.tubes()) }
 
 // Returns none unless there's a fitting of the right kind for each site.
@@ -65,7 +79,7 @@ const desk_marks = "1234".char_list()
 
 type Sketch { marks: Map<Cell, Char> }
 
-// Returns none if the sketch has a loose end.
+// Returns none if the sketch has a loose end, or a junction whose tubes lead to the same place.
 pub fn Plan.read(text: Str) -> Plan? {
   sketch = Sketch(text)
   inlet = try sketch.onward_tube(try sketch.find('@'))
@@ -103,7 +117,8 @@ fn Sketch.find(self, wanted: Char) -> Cell? {
 
 fn Sketch.exits(self, cell: Cell) -> Exits? {
   if @onward_tube(cell) is some(tube) { return :onward(tube) }
-  :fork(try @branch(cell, 'Y'), try @branch(cell, 'N'))
+  (yes, no) = (try @branch(cell, 'Y'), try @branch(cell, 'N'))
+  if yes.to == no.to { none } else { :fork(yes, no) }
 }
 
 fn Sketch.onward_tube(self, start: Cell) -> Tube? {

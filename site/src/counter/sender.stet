@@ -10,6 +10,9 @@ pub view Sender() {
   var complaint: Text? = none
 
   fn submit() {
+    // This is only a second press, since the first one emptied the field.
+    if @typed.is_empty() and game.is_flying { return }
+
     match read_typed(@typed) {
       :refused(reason) => @complaint = reason
       :word(word) => {

@@ -6,3 +6,4 @@ small { color: var(--faded-ink); font-size: 0.8rem }
 i { color: #1f3f75; font-weight: bold }
 p { margin: 6px 0 0 }
 .blank { color: var(--faded-ink); font-style: italic }
+header { display: flex; align-items: baseline; justify-content: space-between; height: 24px }

@@ -4,12 +4,17 @@ import ../rules/maze { Stop, Trip }
 import ../wording
 
 pub view Slip() {
-  <section class="paper slip">
-    <h2>"Tracking slip"</h2>
+  <section class="paper slip" tabindex="-1">
+    <header>
+      <h2>"Tracking slip"</h2>
+      if game.is_flying {
+        <button class="link" on.click={game.skip_ahead()}>"Skip ahead"</button>
+      }
+    </header>
     if game.trip is some(trip) {
       <ol>
         <li><small>"you sent"</small><b class="word">{trip.word.upper_ascii()}</b></li>
-        for i, stop in trip.stops key i { <Entry stop={stop}/> }
+        for i, stop in game.stops_passed key i { <Entry stop={stop}/> }
       </ol>
     } else {
       <p class="blank">
@@ -17,7 +22,7 @@ pub view Slip() {
       </p>
     }
     <p role="status">
-      if game.trip is some(trip) { {verdict(trip)} }
+      if game.landed_trip is some(trip) { {verdict(trip)} }
     </p>
   </section>
 }

@@ -1,8 +1,10 @@
 // The whole picture of a floor.
 import ../game
+import ./canister { Canister, Letters }
 import ./layout { Layout }
 import ./machines { MachinePicture }
 import ./room { Mood, Room }
+import ./trail { Trail, TrailLabels }
 import ./tubes { Inlet, Tubes }
 
 pub view Board(layout: Layout) {
@@ -11,9 +13,18 @@ pub view Board(layout: Layout) {
 
   <svg viewBox="0 0 {corner.x} {corner.y}" role="img" aria-label="The tubes of {game.floor.title}">
     <Tubes plan={plan} layout={layout}/>
+    <Trail layout={layout}/>
+    if game.flight is some(flight) and flight.beat() is some(beat) {
+      <Canister beat={beat} share={flight.share()} layout={layout}/>
+    }
     <Inlet plan={plan} layout={layout}/>
     for i, site in plan.sites key i {
-      <MachinePicture machine={puzzle.maze.machines[i]} site={site} layout={layout}/>
+      <MachinePicture
+        machine={puzzle.maze.machines[i]}
+        site={site}
+        is_busy={game.busy_machine == i}
+        layout={layout}
+      />
     }
     for desk, order in puzzle.orders key desk {
       <g transform={layout.room(plan.desks[desk]).translation()}>
@@ -25,11 +36,15 @@ pub view Board(layout: Layout) {
         />
       </g>
     }
+    <TrailLabels layout={layout}/>
+    if game.flight is some(flight) and flight.beat() is some(beat) {
+      <Letters floor={game.floor} beat={beat} share={flight.share()} layout={layout}/>
+    }
   </svg>
 }
 
 fn mood_at(desk: Size) -> Mood {
-  if game.trip is some(trip) and trip.ending is :arrived(reached, _) and reached == desk {
+  if game.landed_trip is some(trip) and trip.ending is :arrived(reached, _) and reached == desk {
     return if game.floor.puzzle.filled_desk(trip.word) is none { :puzzled } else { :pleased }
   }
 

@@ -22,3 +22,14 @@ text { text-anchor: middle; font-family: var(--font-heading); font-weight: bold 
 .letter { fill: var(--ink); font-size: 29px }
 .vowels { fill: var(--ink); font: bold 22px var(--font-typed); letter-spacing: 6px; translate: 3px 0 }
 .plus-one { fill: white; font-size: 20px }
+
+.busy .enamel { fill: #2f66c4; stroke: #ffd95e }
+.busy .casing { fill: #c4412f; stroke: #ffd95e }
+
+@media (prefers-reduced-motion: no-preference) {
+  .busy .station { animation: rattle 0.14s infinite }
+  .busy .junction { animation: ponder 0.5s }
+}
+
+@keyframes rattle { 25% { rotate: -2deg } 75% { rotate: 2deg } }
+@keyframes ponder { 40% { scale: 1.09 } }

@@ -5,8 +5,8 @@ import ../rules/spelling { Change, Question }
 import ../wording { capital }
 import ./layout { Layout }
 
-pub view MachinePicture(machine: Machine, site: Site, layout: Layout) {
-  <g transform={layout.point(site.cell).translation()}>
+pub view MachinePicture(machine: Machine, site: Site, is_busy: Bool, layout: Layout) {
+  <g class.busy={is_busy} transform={layout.point(site.cell).translation()}>
     match machine {
       :station(change, _) => <Station change={change}/>
       :junction(question, _, _) => <Junction question={question}/>

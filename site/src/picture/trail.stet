@@ -1,0 +1,33 @@
+// What the latest canister leaves behind, for the player to study.
+import ../game
+import ../rules/dictionary { is_listed }
+import ./course { Course, path_through }
+import ./layout { Layout, machine_height }
+
+pub view Trail(layout: Layout) {
+  for i, tube in game.tubes_ridden key i {
+    <path class="trail" d={path_through(Course(tube, layout).points())}/>
+  }
+}
+
+// Each station is labeled with what last came out of it.
+pub view TrailLabels(layout: Layout) {
+  for machine, site in game.floor.plan.sites key machine {
+    if site.exits is not :onward(_) { continue }
+    stop = game.stops_passed.last_where(stop => stop.machine == machine) else continue
+    <g transform={layout.point(site.cell).translation()}><Label text={stop.text_out}/></g>
+  }
+}
+
+view Label(text: Str) {
+  width = F64(max(text.size, 2)) * 14.0 + 22.0
+
+  <g
+    class="label"
+    class.torn={not is_listed(text)}
+    transform="translate(0 {machine_height / 2.0 + 13.0}) rotate(-3)"
+  >
+    <rect x={-width / 2.0} y="-15" width={width} height="30" rx="3"/>
+    <text y="7">{text.upper_ascii()}</text>
+  </g>
+}
