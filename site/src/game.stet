@@ -48,6 +48,11 @@ pub live is_finished = @logbook.first_open_desk(@floor.puzzle) is none
 
 pub fn clerk(desk: Size) -> Clerk { clerk_at(@number, desk) }
 
+pub fn take_hint(desk: Size) {
+  (key, puzzle) = ("{@number}", copy @floor.puzzle)
+  @progress.change(it => it.logbooks.get_or_insert(key, Logbook()).take_hint(puzzle, desk))
+}
+
 pub action send(word: Word) {
   restart if running
 

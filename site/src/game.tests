@@ -8,7 +8,7 @@ test "the right word fills an order, and only that one" {
   expect orders(tab) == ["Miss Pym wants RAIN", "Mr. Okoro wants STAR"]
   play(tab, "Rats ")
   expect slip(tab) == "you sent | RATS | ends in S? | yes | reverse | STAR"
-  expect verdict(tab) == "Delivered! Mr. Okoro got STAR."
+  expect verdict(tab) == "Delivered! Mr. Okoro got STAR. No other word would have done."
   expect orders(tab) == ["Miss Pym wants RAIN", "Mr. Okoro has STAR, from RATS"]
   expect tab.texts(css(".room.filled.pleased .wanted")) == ["STAR"]
   expect tab.value(field) == ""
@@ -66,7 +66,7 @@ test "deliveries outlast a reload, and belong to their own floor" {
   tab.reload()
   expect orders(tab)[1] == "Mr. Okoro has STAR, from RATS"
   tab.visit("/?floor=12")
-  expect orders(tab)[3] == "Ms. Bell wants STAR"
+  expect orders(tab)[3] == "Ms. Voss wants STAR"
   expect tab.count(css(".recent")) == 0
 }
 

@@ -2,7 +2,7 @@ ul { margin: 0; padding: 0; list-style: none }
 
 li {
   display: grid;
-  grid-template-columns: 1fr auto auto;
+  grid-template-columns: 1fr auto;
   gap: 0 8px;
   align-items: center;
   min-height: 33px;
@@ -11,3 +11,5 @@ li {
 }
 
 .filled .request { color: var(--green-ink) }
+button { min-height: 26px; padding: 0 12px; background: #fffdf6 }
+.hint { grid-column: 1 / -1; margin-top: -4px; color: #14616a }

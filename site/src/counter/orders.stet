@@ -1,6 +1,8 @@
 // The list of what each desk wants.
 import ../game
+import ../rules/logbook { most_stars }
 import ../rules/puzzle { Order }
+import ./stars { Stars }
 
 pub view Orders() {
   <section class="paper orders">
@@ -24,5 +26,40 @@ view OrderRow(desk: Size, order: Order) {
         <b class="word">{word.upper_ascii()}</b>
       }
     </span>
+    if filled_by is none {
+      <Hint desk={desk} sample={order.sample}/>
+    } else {
+      <Stars lit={game.logbook.stars(game.floor.puzzle, desk)} out_of={most_stars}/>
+    }
   </li>
 }
+
+view Hint(desk: Size, sample: Str) {
+  taken = game.logbook.hints(desk)
+
+  <button
+    class="small"
+    aria-label="Hint for {game.clerk(desk).title}"
+    data-tip="Each hint costs one of this order’s {most_stars} stars."
+    disabled={game.is_flying or taken == most_stars}
+    on.click={game.take_hint(desk)}
+  >
+    "Hint"
+  </button>
+  if taken > 0 {
+    <span class="hint" role="status">"Try " <b class="word">{partly_shown(sample, taken)}</b></span>
+  }
+}
+
+// The first hint shows one letter, the second shows over half, and the third shows them all.
+fn partly_shown(word: Str, hints: Int) -> Text {
+  shown = match hints {
+    1 => 1
+    2 => word.size / 2 + 1
+    else => word.size
+  }
+
+  word.first_bytes(shown).upper_ascii() + " _".repeat(word.size - shown)
+}
+
+expect partly_shown("rip", 2) == "RI _" and partly_shown("frozen", 2) == "FROZ _ _"

@@ -54,8 +54,18 @@ fn verdict(trip: Trip) -> Text {
       if game.floor.puzzle.filled_desk(trip.word) is none {
         "{name} got {word.upper_ascii()}, but asked for {wanted.upper_ascii()}."
       } else {
-        "Delivered! {name} got {word.upper_ascii()}."
+        "Delivered! {name} got {word.upper_ascii()}. {other_answers(desk, trip.word)}"
       }
     }
+  }
+}
+
+fn other_answers(desk: Size, sent: Str) -> Text {
+  others =
+    game.floor.puzzle.answers(desk).filter(word => word != sent).map(word => word.upper_ascii())
+  match others {
+    [] => "No other word would have done."
+    [only] => "{only} would have done too."
+    [.., last] => "{others[..others.size - 1].join(", ")} or {last} would have done too."
   }
 }

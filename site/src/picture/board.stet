@@ -4,7 +4,7 @@ import ./canister { Canister, Letters }
 import ./layout { Layout }
 import ./machines { MachinePicture }
 import ./room { Mood, Room }
-import ./trail { Trail, TrailLabels }
+import ./trail { HintedRoute, Trail, TrailLabels }
 import ./tubes { Inlet, Tubes }
 
 pub view Board(layout: Layout) {
@@ -14,6 +14,7 @@ pub view Board(layout: Layout) {
   <svg viewBox="0 0 {corner.x} {corner.y}" role="img" aria-label="The tubes of {game.floor.title}">
     <Tubes plan={plan} layout={layout}/>
     <Trail layout={layout}/>
+    <HintedRoute layout={layout}/>
     if game.flight is some(flight) and flight.beat() is some(beat) {
       <Canister beat={beat} share={flight.share()} layout={layout}/>
     }

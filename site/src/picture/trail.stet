@@ -1,8 +1,21 @@
-// What the latest canister leaves behind, for the player to study.
+// Marks on the tubes for the player to study: where the latest canister went, and where a hint
+// leads.
 import ../game
 import ../rules/dictionary { is_listed }
 import ./course { Course, path_through }
 import ./layout { Layout, machine_height }
+
+// A hint also marks the way to its desk.
+pub view HintedRoute(layout: Layout) {
+  (plan, puzzle) = (game.floor.plan, game.floor.puzzle)
+  desk = game.logbook.last_hinted_desk(puzzle) else return
+  stops = puzzle.maze.send(puzzle.orders[desk].sample).stops
+  tubes = [plan.inlet] + stops.map(stop => plan.sites[stop.machine].tube_to(stop.next))
+
+  for i, tube in tubes key i {
+    <path class="hinted" d={path_through(Course(tube, layout).points())}/>
+  }
+}
 
 pub view Trail(layout: Layout) {
   for i, tube in game.tubes_ridden key i {

@@ -52,6 +52,11 @@ pub fn Logbook.hints(self, desk: Size) -> Int {
   min(@hinted_desks.count(hinted => hinted == desk), most_stars)
 }
 
+// The order that the latest hint was for, leaving out any that have been filled since.
+pub fn Logbook.last_hinted_desk(self, puzzle: Puzzle) -> Size? {
+  @hinted_desks.last_where(desk => desk < puzzle.orders.size and not @is_filled(puzzle, desk))
+}
+
 // The first word that delivered this desk's order.
 pub fn Logbook.filled_by(self, puzzle: Puzzle, desk: Size) -> Text? {
   @sent.first_where(text => fills(puzzle, text, desk))

@@ -1,0 +1,56 @@
+import test_tabs { BrowserTab, css, open_tab }
+import ../playing { launch, play, verdict }
+
+with test_tabs
+
+fn hints(tab: BrowserTab) -> List<Text> { tab.texts(css(".orders .hint")) }
+
+fn stars(tab: BrowserTab) -> List<Text> { tab.texts(css(".orders .stars")) }
+
+test "hints show more and more of an answer, and then run out" {
+  tab = open_tab("/")
+  expect hints(tab).is_empty()
+  for expected in ["Try T _ _ _ _", "Try TRA _ _", "Try TRAIN"] {
+    tab.click("Hint for Miss Pym")
+    expect hints(tab) == [expected]
+  }
+
+  expect tab.is_disabled("Hint for Miss Pym") and not tab.is_disabled("Hint for Mr. Okoro")
+}
+
+test "a hint costs its own order a star, even after a reload, and a miss costs nothing" {
+  tab = open_tab("/")
+  tab.click("Hint for Miss Pym")
+  tab.reload()
+  play(tab, "pots")
+  play(tab, "rats")
+  play(tab, "brain")
+  expect stars(tab) == ["★★☆", "★★★"]
+  expect hints(tab).is_empty()
+}
+
+test "a hint marks the way to its desk until the order is filled" {
+  tab = open_tab("/")
+  tab.click("Hint for Mr. Okoro")
+  expect tab.count(css(".hinted")) == 3
+
+  // Mr. Okoro's tube ends at the lower room.
+  expect tab.count(css(`.hinted[d$="L960.0 400.0"]`)) == 1
+  play(tab, "rats")
+  expect tab.count(css(".hinted")) == 0
+}
+
+test "no star can be spent while the answer is on its way" {
+  tab = open_tab("/")
+  launch(tab, "rats")
+  expect tab.is_disabled("Hint for Mr. Okoro")
+}
+
+test "a delivery names the other words that would have done" {
+  tab = open_tab("/")
+  play(tab, "drain")
+  expect verdict(tab) == "Delivered! Miss Pym got RAIN. BRAIN, GRAIN or TRAIN would have done too."
+  tab.visit("/?floor=5")
+  play(tab, "closes")
+  expect verdict(tab).ends_with("got LOSE. CLOSER would have done too.")
+}
