@@ -24,14 +24,9 @@ body, .office { background: var(--wood) }
 .office { display: flex; flex-direction: column; min-height: 100dvh }
 .office > main { display: flex; flex: 1; flex-direction: column }
 
-.masthead {
-  padding: 8px 20px;
-  color: var(--brass-light);
-  border-bottom: 3px solid var(--brass-dark);
-}
-
 /* The tubes run over a wall of dark green bricks. */
 .stage {
+  position: relative;
   display: flex;
   flex: 1;
   flex-direction: column;
@@ -40,7 +35,7 @@ body, .office { background: var(--wood) }
     url(/bricks.svg) #172e2b;
 }
 
-.remark { margin: 0; padding: 10px 16px 0; color: #e9e2cc; font-size: 1.05rem; font-style: italic; text-align: center }
+.stage.at-night { background-color: #171d38 }
 
 /* The picture takes whatever height the rest of the page leaves. */
 .board { position: relative; flex: 1; min-height: 340px; margin: 0 10px 6px }
@@ -51,7 +46,7 @@ body, .office { background: var(--wood) }
   grid-template-columns: minmax(0, 25rem) minmax(0, 26rem) minmax(0, 30rem);
   gap: 14px;
   justify-content: center;
-  min-height: 216px;
+  min-height: 204px;
   padding: 12px 16px;
   border-top: 4px solid var(--brass-dark);
   background: linear-gradient(#4d2f1b, #382214);

@@ -3,6 +3,8 @@ import ./counter/orders { Orders }
 import ./counter/sender { Sender }
 import ./counter/slip { Slip }
 import ./game
+import ./masthead { Masthead }
+import ./notice { Notice }
 import ./picture/board { Board }
 import ./picture/layout { Layout }
 
@@ -21,13 +23,14 @@ task follow_window {
 
 view Page() {
   <div class="office light">
-    <header class="masthead"><h1>"The Meddling Message Tubes"</h1></header>
-    <main>
-      <div class="stage">
-        <p class="remark">{game.floor.remark}</p>
+    <title>"{game.shift.name()} · The Meddling Message Tubes"</title>
+    <Masthead/>
+    <main key={game.shift.name()}>
+      <div class="stage" class.at-night={game.shift is :night(_)}>
+        <Notice/>
         <div class="board"><Board layout={@layout}/></div>
       </div>
-      <div class="counter"><Orders/><Sender/><Slip/></div>
+      <div class="counter"><Orders/><Sender wants_focus={@layout == :wide}/><Slip/></div>
     </main>
     <tooltips.Tooltips/>
   </div>

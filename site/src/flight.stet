@@ -57,6 +57,10 @@ pub fn Flight.advance(edit self, seconds: F64) {
 
 pub fn Flight.finish(edit self) { @beats_played = @beats.size }
 
+pub fn Flight.busy_machine(self) -> Size? {
+  if @beat() is some(:question(stop) | :change(stop)) { stop.machine } else { none }
+}
+
 pub fn Flight.stops_passed(self) -> List<Stop> {
   @beats[..@beats_played].filter_map(beat => match beat {
     :question(stop) | :change(stop) => stop

@@ -1,27 +1,24 @@
 // The state of play.
-import json { Json }
 import router
-import storage
 import ./building/clerks { Clerk, clerk_at }
-import ./building/floors { floors }
+import ./building/shift { Shift }
 import ./flight { Flight }
+import ./progress
 import ./rules/dictionary { Word }
 import ./rules/logbook { Logbook }
 
-data Progress { logbooks: Map<Text, Logbook> = Map() }
-Progress is Json
+// This is settled once, so that finishing a floor doesn't whisk the player off it.
+var opening_shift = progress.first_unfinished()
 
-live progress = storage.slot("meddling-tubes", Progress {})
-
-pub live number = (router.query("floor")?.to_int() else 1).clamp(1, floors.size)
-pub live floor = floors[@number - 1]
+pub live shift = Shift.from_query(router.query("floor"), router.query("night")) else @opening_shift
+pub live floor = @shift.floor()
 
 // A word is saved as soon as it's sent, so that leaving in mid-flight loses nothing. The page goes
 // on showing the logbook from before until the canister has landed.
-data Dispatch { number: Int, flight: Flight, logbook_before: Logbook }
+data Dispatch { shift: Shift, flight: Flight, logbook_before: Logbook }
 
 var latest: Dispatch? = none
-live dispatch = if @latest?.number == @number { @latest } else { none }
+live dispatch = if @latest?.shift == @shift { @latest } else { none }
 
 pub live flight = @dispatch?.flight
 pub live is_flying = @flight?.beat() is not none
@@ -29,41 +26,35 @@ pub live trip = @flight?.trip
 pub live landed_trip = if @is_flying { none } else { @trip }
 pub live stops_passed = @flight?.stops_passed() else []
 pub live tubes_ridden = @flight?.tubes_ridden() else []
+pub live busy_machine = @flight?.busy_machine()
 
-pub live busy_machine = if @flight?.beat() is some(:question(stop) | :change(stop)) {
-  some(stop.machine)
+live logbook_before = @dispatch?.logbook_before
+
+pub live logbook = if @is_flying and @logbook_before is some(before) {
+  before
 } else {
-  none
-}
-
-live saved_logbook = @progress.value.logbooks.get("{@number}") else Logbook()
-
-pub live logbook = if @is_flying and @dispatch is some(dispatch) {
-  dispatch.logbook_before
-} else {
-  @saved_logbook
+  progress.logbook_for(@shift)
 }
 
 pub live is_finished = @logbook.first_open_desk(@floor.puzzle) is none
 
-pub fn clerk(desk: Size) -> Clerk { clerk_at(@number, desk) }
+pub live has_just_finished =
+  @is_finished and @logbook_before?.first_open_desk(@floor.puzzle) is not none
 
-pub fn take_hint(desk: Size) {
-  (key, puzzle) = ("{@number}", copy @floor.puzzle)
-  @progress.change(it => it.logbooks.get_or_insert(key, Logbook()).take_hint(puzzle, desk))
-}
+pub fn clerk(desk: Size) -> Clerk { clerk_at(@shift.number(), desk) }
+
+pub fn take_hint(desk: Size) { progress.take_hint(@shift, @floor.puzzle, desk) }
 
 pub action send(word: Word) {
   restart if running
 
-  key = "{@number}"
   @latest = Dispatch {
-    number: @number,
+    shift: @shift,
     flight: Flight(@floor.plan, @floor.puzzle.maze.send(word)),
-    logbook_before: @saved_logbook,
+    logbook_before: progress.logbook_for(@shift),
   }
 
-  @progress.change(it => it.logbooks.get_or_insert(key, Logbook()).note_sent(word))
+  progress.note_sent(@shift, word)
   await fly()
 }
 
@@ -73,17 +64,18 @@ fn fly() {
     now = await Window.next_frame()
 
     // A hidden tab gets no frames, so a long gap counts as a short one.
-    if edit @latest is some(dispatch) {
-      dispatch.flight.advance(min(now - last_frame, 100.0) / 1000.0)
-    }
-
+    seconds = min(now - last_frame, 100.0) / 1000.0
     last_frame = now
+    if edit @latest is some(dispatch) { dispatch.flight.advance(seconds) }
   }
-
-  // The player may have left the floor while the canister was still on its way.
-  skip_ahead()
 }
 
 pub fn skip_ahead() {
   if edit @latest is some(dispatch) { dispatch.flight.finish() }
+}
+
+task forget_flight_on_leaving {
+  restart on @shift
+
+  @latest = none
 }

@@ -5,7 +5,7 @@ import ./typing { read_typed }
 
 const most_recent_words = 7
 
-pub view Sender() {
+pub view Sender(wants_focus: Bool) {
   var typed = ""
   var complaint: Text? = none
 
@@ -33,6 +33,7 @@ pub view Sender() {
           on.input={@complaint = none}
           aria-invalid={@complaint is not none}
           aria-describedby="complaint"
+          autofocus={wants_focus}
           autocomplete="off"
           autocapitalize="characters"
           spellcheck="false"

@@ -1,0 +1,89 @@
+import test_tabs { BrowserTab, css, open_tab, wait }
+import ./building/floors { floors }
+import ./playing { field, launch, orders, play, slip }
+
+with test_tabs
+
+fn indicator(tab: BrowserTab) -> Text { tab.texts(css(".indicator")).join("") }
+
+test "the lift goes up and down, and Back undoes it" {
+  tab = open_tab("/")
+  expect tab.attribute(css(".lift:first-child"), "aria-disabled") == "true"
+  tab.click("Up a floor")
+  tab.click("Up a floor")
+  expect indicator(tab) == "Floor 3 Accounts"
+  tab.click("Down a floor")
+  expect orders(tab).size == 3
+  tab.back()
+  expect indicator(tab) == "Floor 3 Accounts"
+}
+
+test "an address that names no floor opens the first" {
+  expect indicator(open_tab(each("/?floor=13", "/?floor=x", "/?night=0")))
+    == "Floor 1 The Mail Room"
+}
+
+test "finishing a floor offers the next, which is where the page then opens" {
+  tab = open_tab("/")
+  play(tab, "rats")
+  expect not tab.is_visible("Every order is filled!")
+  tab.click("Hint for Miss Pym")
+  play(tab, "train")
+  expect tab.is_visible("Every order is filled!") and tab.is_focused("Up to floor 2")
+  expect tab.texts(css(".finished .stars")) == ["★★★★★☆"] and tab.count(css(".confetti")) == 1
+  expect indicator(tab) == "Floor 1 The Mail Room"
+  tab.reload()
+  expect indicator(tab) == "Floor 2 The Typing Pool"
+  tab.click("Down a floor")
+  expect tab.is_visible("Every order is filled!") and tab.count(css(".confetti")) == 0
+}
+
+test "leaving in mid-flight keeps the delivery, and brings nothing along" {
+  tab = open_tab("/")
+  launch(tab, "rats")
+  tab.type(field, "half")
+  wait(1s)
+  tab.click("Up a floor")
+  expect slip(tab) == "" and tab.value(field) == "" and tab.count(css(".letters")) == 0
+  tab.click("Down a floor")
+  expect orders(tab)[1] == "Mr. Okoro has STAR, from RATS"
+}
+
+test "the directory shows each floor's stars, and goes to the one that's picked" {
+  tab = open_tab("/?floor=2")
+  tab.click("Hint for Mrs. Rao")
+  for word in ["frozen", "valley", "food"] { play(tab, word) }
+  tab.click("Down a floor")
+  play(tab, "rats")
+  tab.click("Directory")
+  expect tab.texts(css("dialog .stars"))[9..] == ["☆☆☆☆☆☆", "★★★★★★★★☆", "★★★☆☆☆"]
+  expect tab.texts(css("dialog a:has(.done) b")) == ["2"]
+  tab.click(css(`dialog a[href="?floor=5"]`))
+  expect indicator(tab) == "Floor 5 Personnel" and tab.count(css("dialog")) == 0
+}
+
+test "two tabs playing at once both keep their deliveries" {
+  (one, other) = (open_tab("/"), open_tab("/"))
+  launch(one, "rats")
+  launch(other, "grain")
+  wait(6s)
+  expect orders(one) == ["Miss Pym has RAIN, from GRAIN", "Mr. Okoro has STAR, from RATS"]
+  expect orders(other) == orders(one)
+}
+
+test "the whole building can be played through, and then the night shift" {
+  set_time_limit(120s)
+  tab = open_tab("/")
+  for floor in floors {
+    for order in floor.puzzle.orders { play(tab, order.sample) }
+    tab.click(css(".finished a"))
+  }
+
+  expect tab.address() == "/?night=1"
+  expect orders(tab) == ["Miss Pym wants CLUCK", "Mr. Okoro wants WED"]
+  play(tab, "block")
+  play(tab, "rowed")
+  expect tab.is_visible("On to night 2")
+  tab.visit("/")
+  expect indicator(tab).starts_with("Night 2 ")
+}

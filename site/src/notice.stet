@@ -1,0 +1,50 @@
+// The line above the tubes, which introduces a floor and later congratulates the player on it.
+import ./building/shift { Shift }
+import ./counter/stars { Stars }
+import ./game
+import ./rules/logbook { most_stars }
+
+const confetti_count = 40
+
+pub view Notice() {
+  puzzle = game.floor.puzzle
+
+  <div class="notice">
+    if game.is_finished {
+      <p class="finished">
+        <b>
+          if game.shift.next() == :night(1) {
+            "Every order on the top floor is filled!"
+          } else {
+            "Every order is filled!"
+          }
+        </b>
+        <Stars lit={game.logbook.total_stars(puzzle)} out_of={puzzle.orders.size * most_stars}/>
+        if game.shift.next() is some(next) {
+          <a class="button brass" href={next.address()} autofocus={game.has_just_finished}>
+            {invitation(next)}
+          </a>
+        }
+      </p>
+    } else {
+      <p class="remark">{game.floor.remark}</p>
+    }
+  </div>
+  if game.has_just_finished { <Confetti/> }
+}
+
+fn invitation(next: Shift) -> Text {
+  match next {
+    :day(number) => "Up to floor {number}"
+    :night(1) => "Start the night shift"
+    :night(number) => "On to night {number}"
+  }
+}
+
+view Confetti() {
+  <div class="confetti" aria-hidden="true">
+    for piece in 0..confetti_count {
+      <i style.left="{piece * 37 % 100}%" style.animation-delay="{piece * 173 % 1200}ms"></i>
+    }
+  </div>
+}
