@@ -6,6 +6,7 @@ import ./flight { Flight }
 import ./progress
 import ./rules/dictionary { Word }
 import ./rules/logbook { Logbook }
+import ./sound { Noise }
 
 // This is settled once, so that finishing a floor doesn't whisk the player off it.
 var opening_shift = progress.first_unfinished()
@@ -55,6 +56,7 @@ pub action send(word: Word) {
   }
 
   progress.note_sent(@shift, word)
+  sound.play(:whoosh)
   await fly()
 }
 
@@ -66,12 +68,34 @@ fn fly() {
     // A hidden tab gets no frames, so a long gap counts as a short one.
     seconds = min(now - last_frame, 100.0) / 1000.0
     last_frame = now
-    if edit @latest is some(dispatch) { dispatch.flight.advance(seconds) }
+    advance(seconds)
   }
+}
+
+fn advance(seconds: F64) {
+  beats_played = @flight?.beats_played
+  if edit @latest is some(dispatch) { dispatch.flight.advance(seconds) }
+  if @flight?.beats_played != beats_played { sound_beat() }
 }
 
 pub fn skip_ahead() {
   if edit @latest is some(dispatch) { dispatch.flight.finish() }
+  sound_beat()
+}
+
+fn sound_beat() {
+  if @flight is some(flight) and noise_of(flight) is some(noise) { sound.play(noise) }
+}
+
+fn noise_of(flight: Flight) -> Noise? {
+  match flight.beat() {
+    some(:ride(_, _)) => :whoosh
+    some(:question(_)) => :click
+    some(:change(_)) => :clatter
+    some(:burst(_)) => :pop
+    none if flight.trip.ending is :burst(_) => none
+    none => if @floor.puzzle.filled_desk(flight.trip.word) is none { :grumble } else { :bell }
+  }
 }
 
 task forget_flight_on_leaving {

@@ -3,6 +3,7 @@ import icons { Icon }
 import ./building/shift { Shift }
 import ./directory { Directory }
 import ./game
+import ./sound
 
 type Sheet = directory
 
@@ -27,6 +28,14 @@ pub view Masthead() {
     <div class="tools">
       <button on.click={@open_sheet = :directory}>
         <Icon name={icons.building_2}/><span>"Directory"</span>
+      </button>
+      <button
+        aria-label="Sound"
+        data-tip="Sound"
+        aria-pressed={not sound.is_muted}
+        on.click={sound.toggle_mute()}
+      >
+        <Icon name={if sound.is_muted { icons.volume_x } else { icons.volume_2 }}/>
       </button>
     </div>
   </header>

@@ -87,3 +87,11 @@ test "the whole building can be played through, and then the night shift" {
   tab.visit("/")
   expect indicator(tab).starts_with("Night 2 ")
 }
+
+test "the sound can be turned off, and stays off" {
+  tab = open_tab("/")
+  expect tab.attribute("Sound", "aria-pressed") == "true"
+  tab.click("Sound")
+  tab.reload()
+  expect tab.attribute("Sound", "aria-pressed") == "false"
+}
