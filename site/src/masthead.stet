@@ -3,12 +3,18 @@ import icons { Icon }
 import ./building/shift { Shift }
 import ./directory { Directory }
 import ./game
+import ./help { Help }
+import ./lookup { Lookup }
 import ./sound
 
-type Sheet = directory
+table Tool  | label: Str    | icon: icons.Drawing {
+  directory | "Directory"   | icons.building_2
+  lookup    | "Dictionary"  | icons.book_open
+  help      | "How to play" | icons.circle_question_mark
+}
 
 pub view Masthead() {
-  var open_sheet: Sheet? = none
+  var open_tool: Tool? = none
 
   <header>
     <h1>"The Meddling Message Tubes"</h1>
@@ -18,7 +24,7 @@ pub view Masthead() {
         class="indicator"
         aria-haspopup="dialog"
         data-tip="Open the directory"
-        on.click={@open_sheet = :directory}
+        on.click={@open_tool = :directory}
       >
         <b>{game.shift.name()}</b>
         " {game.floor.title}"
@@ -26,9 +32,11 @@ pub view Masthead() {
       <LiftButton to={game.shift.next()} label="Up a floor" icon={icons.chevron_up}/>
     </nav>
     <div class="tools">
-      <button on.click={@open_sheet = :directory}>
-        <Icon name={icons.building_2}/><span>"Directory"</span>
-      </button>
+      for tool in Tool.all {
+        <button aria-haspopup="dialog" on.click={@open_tool = tool}>
+          <Icon name={tool.icon}/><span>{tool.label}</span>
+        </button>
+      }
       <button
         aria-label="Sound"
         data-tip="Sound"
@@ -39,8 +47,10 @@ pub view Masthead() {
       </button>
     </div>
   </header>
-  match @open_sheet {
-    some(:directory) => <Directory on.close={@open_sheet = none}/>
+  match @open_tool {
+    some(:directory) => <Directory on.close={@open_tool = none}/>
+    some(:lookup) => <Lookup on.close={@open_tool = none}/>
+    some(:help) => <Help on.close={@open_tool = none}/>
     none => {}
   }
 }

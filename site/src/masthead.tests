@@ -74,6 +74,9 @@ test "two tabs playing at once both keep their deliveries" {
 test "the whole building can be played through, and then the night shift" {
   set_time_limit(120s)
   tab = open_tab("/")
+
+  // Sound needs a real browser, which would make this test ten times as slow.
+  tab.click("Sound")
   for floor in floors {
     for order in floor.puzzle.orders { play(tab, order.sample) }
     tab.click(css(".finished a"))

@@ -34,7 +34,7 @@ view ExitSign(word: Str) {
   <text y="5">{word}</text>
 }
 
-view Station(change: Change) {
+pub view Station(change: Change) {
   <g class="station" data-tip="This will {wording.deed(change)}.">
     <rect class="shadow" x="-64" y="-44" width="128" height="88" rx="12"/>
     <rect class="casing" x="-64" y="-44" width="128" height="88" rx="12"/>

@@ -1,0 +1,50 @@
+// How to play, with an example of each kind of station.
+import ./picture/machines { Station }
+import ./rules/logbook { most_stars }
+import ./rules/spelling { Change }
+import ./sheet { Sheet }
+import ./wording
+
+const examples: List<(Change, Str)> = [
+  (:clip_first, "plate"), (:clip_last, "plane"), (:reverse, "drawer"), (:replace('i', 'o'), "ship"),
+  (:trade('l', 'r'), "lair"), (:next_vowel, "bag"), (:next_initial, "boat"),
+]
+
+pub view Help(on.close) {
+  <Sheet title="How to play" on.close={on.close()}>
+    <p>
+      "Each desk wants a word. Type the one that the tubes will carry to that desk, and turn into its order on the way. "
+      "It’s easiest to start at the desk and work backward."
+    </p>
+    <ul>
+      <li>
+        "A blue "
+        <b>"junction"</b>
+        " asks about the word as it is at that moment, and steers it by the answer."
+      </li>
+      <li>
+        "A red "
+        <b>"station"</b>
+        " changes the word. If what comes out isn’t in the dictionary, the canister bursts."
+      </li>
+      <li>
+        "Any word that delivers the order counts. An order is worth {most_stars} stars, less one for each hint. Misses are free."
+      </li>
+    </ul>
+    <div class="stations">
+      for i, (change, word) in examples key i { <Example change={change} word={word}/> }
+    </div>
+  </Sheet>
+}
+
+view Example(change: Change, word: Str) {
+  <figure>
+    <svg viewBox="-68 -48 140 102" role="img" aria-label={wording.plate(change)}>
+      <Station change={change}/>
+    </svg>
+    <figcaption>
+      <b class="word">"{word.upper_ascii()} → {change.apply(word).upper_ascii()}"</b>
+      "It will {wording.deed(change)}."
+    </figcaption>
+  </figure>
+}
