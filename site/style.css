@@ -38,7 +38,7 @@ body, .office { background: var(--wood) }
 .stage.at-night { background-color: #171d38 }
 
 /* The picture takes whatever height the rest of the page leaves. */
-.board { position: relative; flex: 1; min-height: 340px; margin: 0 10px 6px }
+.board { position: relative; flex: 1; min-height: 340px; margin: 0 10px 6px; outline: none }
 .board > svg { position: absolute; width: 100%; height: 100%; overflow: visible; user-select: none }
 
 .counter {
@@ -46,14 +46,14 @@ body, .office { background: var(--wood) }
   grid-template-columns: minmax(0, 25rem) minmax(0, 26rem) minmax(0, 30rem);
   gap: 14px;
   justify-content: center;
-  min-height: 204px;
-  padding: 12px 16px;
+  min-height: 188px;
+  padding: 10px 16px;
   border-top: 4px solid var(--brass-dark);
   background: linear-gradient(#4d2f1b, #382214);
 }
 
 .paper {
-  padding: 10px 16px;
+  padding: 8px 16px;
   border-radius: 3px;
   background: var(--paper);
   color: var(--ink);
@@ -85,11 +85,25 @@ body, .office { background: var(--wood) }
   .counter > .slip { grid-column: 1 / -1 }
 }
 
-/* A phone gets the tall picture, and the field stays in reach while that scrolls. */
+/* A window that's wide but low has more room for the counter at the side. */
+@media (min-width: 1100px) and (min-aspect-ratio: 19 / 10) {
+  .office > main { flex-direction: row }
+
+  .counter {
+    grid-template: auto auto 1fr / 25rem;
+    gap: 10px;
+    padding: 10px;
+    border-top: 0;
+    border-left: 4px solid var(--brass-dark);
+  }
+}
+
+/* A phone gets the tall picture, and the field stays in reach while the page scrolls. */
 @media (max-width: 760px) and (orientation: portrait) {
-  .board { min-height: 0; margin: 0 2px 6px }
-  .board > svg { position: static; display: block; max-height: 88dvh }
-  .counter { display: flex; flex-direction: column; padding: 10px }
-  .counter > .sender { order: -2 }
-  .counter > .slip { order: -1 }
+  .board { min-height: 0; margin: 0 2px 6px; scroll-margin-bottom: 7rem }
+  .board > svg { position: static; display: block; max-height: calc(100dvh - 8rem); overflow: hidden }
+  .counter { display: contents }
+  .counter > .paper { margin: 10px 10px 0 }
+  .counter > .orders { order: 1 }
+  .counter > .sender { position: sticky; bottom: 0; z-index: 2; order: 2; margin-inline: 0; border-radius: 0 }
 }

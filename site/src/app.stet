@@ -7,6 +7,7 @@ import ./masthead { Masthead }
 import ./notice { Notice }
 import ./picture/board { Board }
 import ./picture/layout { Layout }
+import ./rules/dictionary { Word }
 
 var layout = layout_for_window()
 
@@ -21,6 +22,14 @@ task follow_window {
   }
 }
 
+fn send(word: Word) {
+  game.send(word)
+
+  // On a phone, moving the focus puts away the keyboard, which would hide the tubes.
+  if @layout == :tall { Window.focus("board") }
+  Window.scroll_into_view("board")
+}
+
 view Page() {
   <div class="office light">
     <title>"{game.shift.name()} · The Meddling Message Tubes"</title>
@@ -28,9 +37,11 @@ view Page() {
     <main key={game.shift.name()}>
       <div class="stage" class.at-night={game.shift is :night(_)}>
         <Notice/>
-        <div class="board"><Board layout={@layout}/></div>
+        <div class="board" id="board" tabindex="-1"><Board layout={@layout}/></div>
       </div>
-      <div class="counter"><Orders/><Sender wants_focus={@layout == :wide}/><Slip/></div>
+      <div class="counter">
+        <Orders/><Sender wants_focus={@layout == :wide} on.send={send(value)}/><Slip/>
+      </div>
     </main>
     <tooltips.Tooltips/>
   </div>

@@ -1,4 +1,5 @@
 import test_tabs { css, open_tab }
+import ./playing { launch }
 
 with test_tabs
 
@@ -25,4 +26,26 @@ test "every sign on the busiest floor says what its machine does" {
   expect tab.texts(css(".station .plate")).join(", ")
     == "next vowel, clip last, clip first, trade, bump first, next vowel, replace, reverse"
   expect tab.texts(css(".station .letter")) == ["I", "O", "B", "P"]
+}
+
+test "on a phone, the tubes run downward and fit, with the field in reach" {
+  tab = open_tab("/?floor=12")
+  tab.resize(360, 740)
+  expect tab.attribute(css(".board > svg"), "viewBox") == "0 0 674 1232"
+  expect not tab.overflows_horizontally(css("html"))
+  field = tab.bounding_box(css("#word"))
+  expect field.y + field.height <= 740.0
+
+  launch(tab, "chips")
+  (board, sender) = (tab.bounding_box(css(".board")), tab.bounding_box(css(".sender")))
+  expect board.y >= 0.0 and board.y + board.height <= sender.y
+  expect not tab.is_focused(css("#word"))
+}
+
+test "on a laptop, the busiest floor needs no scrolling" {
+  tab = open_tab("/?floor=12")
+  (width, height) = each((1280, 720), (1366, 650))
+  tab.resize(width, height)
+  expect tab.bounding_box(css(".office")).height <= F64(height)
+  expect not tab.overflows_horizontally(css("html"))
 }

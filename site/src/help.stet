@@ -6,14 +6,14 @@ import ./sheet { Sheet }
 import ./wording
 
 const examples: List<(Change, Str)> = [
-  (:clip_first, "plate"), (:clip_last, "plane"), (:reverse, "drawer"), (:replace('i', 'o'), "ship"),
+  (:clip_first, "plate"), (:clip_last, "plane"), (:reverse, "wolf"), (:replace('i', 'o'), "ship"),
   (:trade('l', 'r'), "lair"), (:next_vowel, "bag"), (:next_initial, "boat"),
 ]
 
 pub view Help(on.close) {
   <Sheet title="How to play" on.close={on.close()}>
     <p>
-      "Each desk wants a word. Type the one that the tubes will carry to that desk, and turn into its order on the way. "
+      "Each desk wants a word. Type a word that the tubes will steer to that desk, and change into the one that it wants. "
       "It’s easiest to start at the desk and work backward."
     </p>
     <ul>

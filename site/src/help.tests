@@ -5,7 +5,7 @@ test "the help shows each station at work, and Escape closes it" with test_tabs 
   tab = open_tab("/")
   tab.click("How to play")
   expect tab.texts(css("figcaption b")) == [
-    "PLATE → LATE", "PLANE → PLAN", "DRAWER → REWARD", "SHIP → SHOP", "LAIR → RAIL", "BAG → BEG",
+    "PLATE → LATE", "PLANE → PLAN", "WOLF → FLOW", "SHIP → SHOP", "LAIR → RAIL", "BAG → BEG",
     "BOAT → COAT",
   ]
   tab.press("escape")

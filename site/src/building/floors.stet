@@ -170,7 +170,7 @@ pub const floors: List<Floor> = [
   ),
   Floor(
     "The Patent Office",
-    "An invention with four moving parts. Take it one station at a time.",
+    "Three stations lie between you and each desk. Undo them one at a time.",
     """
               v--<c<--<   >---e>--1
               |       Y   Y

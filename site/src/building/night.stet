@@ -8,7 +8,7 @@ import ../rules/puzzle { Puzzle }
 import ./floors { Floor, floors }
 import ./refit { is_real_meddling, random_fittings }
 
-const remark = "The engineers have been in overnight, and none of the machines is where it was."
+const remark = "The engineers have been in overnight, and have refitted the machines."
 
 // The lowest floors are too simple to be worth refitting.
 const floors_left_out = 2

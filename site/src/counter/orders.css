@@ -1,15 +1,21 @@
 ul { margin: 0; padding: 0; list-style: none }
 
 li {
-  display: grid;
-  grid-template-columns: 1fr auto;
-  gap: 0 8px;
+  display: flex;
+  gap: 8px;
   align-items: center;
-  min-height: 33px;
+  min-height: 31px;
   margin: 0;
   border-top: 1px dashed #6a5a4566;
 }
 
+.request { flex: 1 }
 .filled .request { color: var(--green-ink) }
-button { min-height: 26px; padding: 0 12px; background: #fffdf6 }
-.hint { grid-column: 1 / -1; margin-top: -4px; color: #14616a }
+.hint { color: #14616a; white-space: nowrap }
+.hint b { word-spacing: -0.5em }
+button { min-height: 25px; padding: 0 10px; border: 1px solid #6a5a4588; background: #fffdf6 }
+
+@media (pointer: coarse) {
+  li { min-height: 44px }
+  button { min-height: 36px }
+}

@@ -37,6 +37,9 @@ view OrderRow(desk: Size, order: Order) {
 view Hint(desk: Size, sample: Str) {
   taken = game.logbook.hints(desk)
 
+  if taken > 0 {
+    <span class="hint" role="status">"Try " <b class="word">{partly_shown(sample, taken)}</b></span>
+  }
   <button
     class="small"
     aria-label="Hint for {game.clerk(desk).title}"
@@ -46,9 +49,6 @@ view Hint(desk: Size, sample: Str) {
   >
     "Hint"
   </button>
-  if taken > 0 {
-    <span class="hint" role="status">"Try " <b class="word">{partly_shown(sample, taken)}</b></span>
-  }
 }
 
 // The first hint shows one letter, the second shows over half, and the third shows them all.

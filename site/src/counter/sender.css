@@ -16,6 +16,13 @@ input {
 }
 
 .keys button { height: 56px; min-width: 92px; font-size: 1.2rem }
-#complaint { min-height: 1.4em; margin: 0; color: var(--red-ink); font-weight: bold }
-.recent { display: flex; flex-wrap: wrap; gap: 0 10px; align-items: baseline; margin: 0; color: var(--faded-ink); font-size: 0.9rem }
+#complaint { margin: 0; color: var(--red-ink); font-weight: bold }
+.recent { display: flex; flex-wrap: wrap; gap: 0 10px; align-items: baseline; margin: 6px 0 0; color: var(--faded-ink); font-size: 0.9rem }
 .recent button { font-family: var(--font-typed); font-weight: bold }
+
+@media (max-width: 760px) and (orientation: portrait) {
+  form { gap: 4px }
+  label { font-size: 0.9rem }
+  input, .keys button { height: 46px }
+  .recent { flex-wrap: nowrap; overflow-x: auto; white-space: nowrap }
+}

@@ -5,7 +5,7 @@ import ./typing { read_typed }
 
 const most_recent_words = 7
 
-pub view Sender(wants_focus: Bool) {
+pub view Sender(wants_focus: Bool, on.send: Word) {
   var typed = ""
   var complaint: Text? = none
 
@@ -18,7 +18,7 @@ pub view Sender(wants_focus: Bool) {
       :word(word) => {
         @typed = ""
         @complaint = none
-        game.send(word)
+        on.send(word)
       }
     }
   }
@@ -43,11 +43,11 @@ pub view Sender(wants_focus: Bool) {
       </div>
       <p id="complaint" role="alert">{@complaint else ""}</p>
     </form>
-    <RecentWords/>
+    <RecentWords on.pick={on.send(value)}/>
   </section>
 }
 
-view RecentWords() {
+view RecentWords(on.pick: Word) {
   words = game.logbook.sent.reversed().filter_map(text => Word.of(text))
 
   if words.is_empty() { return }
@@ -55,7 +55,7 @@ view RecentWords() {
   <p class="recent">
     "Send again:"
     for word in words[..min(words.size, most_recent_words)] {
-      <button class="link" on.click={game.send(word)}>{word.upper_ascii()}</button>
+      <button class="link" on.click={on.pick(word)}>{word.upper_ascii()}</button>
     }
   </p>
 }

@@ -4,6 +4,9 @@ import ../rules/maze { Stop, Trip }
 import ../wording
 
 pub view Slip() {
+  live is_delivered =
+    game.landed_trip is some(trip) and game.floor.puzzle.filled_desk(trip.word) is not none
+
   <section class="paper slip" tabindex="-1">
     <header>
       <h2>"Tracking slip"</h2>
@@ -21,7 +24,7 @@ pub view Slip() {
         "Nothing is in the tubes. Send any word to see where it goes, since a miss costs nothing."
       </p>
     }
-    <p role="status">
+    <p role="status" class.delivered={@is_delivered}>
       if game.landed_trip is some(trip) { {verdict(trip)} }
     </p>
   </section>
