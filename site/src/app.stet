@@ -6,6 +6,7 @@ import ./game
 import ./masthead { Masthead }
 import ./notice { Notice }
 import ./picture/board { Board }
+import ./picture/description { Description }
 import ./picture/layout { Layout }
 import ./rules/dictionary { Word }
 
@@ -38,6 +39,7 @@ view Page() {
       <div class="stage" class.at-night={game.shift is :night(_)}>
         <Notice/>
         <div class="board" id="board" tabindex="-1"><Board layout={@layout}/></div>
+        <Description/>
       </div>
       <div class="counter">
         <Orders/><Sender wants_focus={@layout == :wide} on.send={send(value)}/><Slip/>

@@ -49,3 +49,13 @@ test "on a laptop, the busiest floor needs no scrolling" {
   expect tab.bounding_box(css(".office")).height <= F64(height)
   expect not tab.overflows_horizontally(css("html"))
 }
+
+test "the tubes are described in words too" {
+  expect open_tab("/?floor=2").texts(css("section.sr-only li")) == [
+    "Machine 1 asks: Does it contain the letter A? Yes leads to machine 2, and no to machine 3.",
+    "Machine 2 will turn every A into O, and leads to Mr. Grubb.",
+    "Machine 3 asks: Does it have more than 4 letters? Yes leads to machine 4, and no to machine 5.",
+    "Machine 4 will clip off the last letter, and leads to Mrs. Rao.",
+    "Machine 5 will move the first letter one on in the alphabet, and leads to Ms. Voss.",
+  ]
+}

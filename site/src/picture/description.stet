@@ -1,0 +1,27 @@
+// The picture in words, for someone who can't see it.
+import ../game
+import ../rules/maze { Machine, Place }
+import ../wording
+
+pub view Description() {
+  <section class="sr-only" aria-label="The tubes, in words">
+    <p>"Every canister starts at machine 1."</p>
+    <ul>
+      for i, machine in game.floor.puzzle.maze.machines key i { <li>"Machine {i + 1} {described(machine)}"</li> }
+    </ul>
+  </section>
+}
+
+fn described(machine: Machine) -> Text {
+  match machine {
+    :station(change, next) => "will {wording.deed(change)}, and leads to {named(next)}."
+    :junction(question, yes, no) => "asks: {wording.asked(question)} Yes leads to {named(yes)}, and no to {named(no)}."
+  }
+}
+
+fn named(place: Place) -> Text {
+  match place {
+    :machine(index) => "machine {index + 1}"
+    :desk(desk) => game.clerk(desk).title
+  }
+}
