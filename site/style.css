@@ -101,7 +101,15 @@ body, .office { background: var(--wood) }
 /* A phone gets the tall picture, and the field stays in reach while the page scrolls. */
 @media (max-width: 760px) and (orientation: portrait) {
   .board { min-height: 0; margin: 0 2px 6px; scroll-margin-bottom: 7rem }
-  .board > svg { position: static; display: block; max-height: calc(100dvh - 8rem); overflow: hidden }
+
+  /* A short maze fits on the first screen, and a long one fits once the masthead has scrolled off. */
+  .board > svg {
+    position: static;
+    display: block;
+    height: min(var(--picture-height) * 0.07dvh, 100dvh - 8rem);
+    overflow: hidden;
+  }
+
   .counter { display: contents }
   .counter > .paper { margin: 10px 10px 0 }
   .counter > .orders { order: 1 }

@@ -19,6 +19,7 @@ b { color: var(--red-ink); text-align: center }
 .night small { color: inherit }
 
 @media (max-width: 480px) {
-  a { font-size: 0.9rem }
+  a { gap: 0 4px; padding-inline: 2px; font-size: 0.9rem }
+  a :global(.stars) { font-size: 0.7rem }
   .night small { grid-column: 2 / -1 }
 }

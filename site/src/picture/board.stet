@@ -11,7 +11,12 @@ pub view Board(layout: Layout) {
   (plan, puzzle) = (game.floor.plan, game.floor.puzzle)
   corner = layout.far_corner(plan)
 
-  <svg viewBox="0 0 {corner.x} {corner.y}" role="img" aria-label="The tubes of {game.floor.title}">
+  <svg
+    viewBox="0 0 {corner.x} {corner.y}"
+    style.--picture-height={corner.y}
+    role="img"
+    aria-label="The tubes of {game.floor.title}"
+  >
     <Tubes plan={plan} layout={layout}/>
     <Trail layout={layout}/>
     <HintedRoute layout={layout}/>

@@ -7,7 +7,9 @@ pub view Description() {
   <section class="sr-only" aria-label="The tubes, in words">
     <p>"Every canister starts at machine 1."</p>
     <ul>
-      for i, machine in game.floor.puzzle.maze.machines key i { <li>"Machine {i + 1} {described(machine)}"</li> }
+      for i, machine in game.floor.puzzle.maze.machines key i {
+        <li>"Machine {i + 1} {described(machine)}"</li>
+      }
     </ul>
   </section>
 }
@@ -15,7 +17,8 @@ pub view Description() {
 fn described(machine: Machine) -> Text {
   match machine {
     :station(change, next) => "will {wording.deed(change)}, and leads to {named(next)}."
-    :junction(question, yes, no) => "asks: {wording.asked(question)} Yes leads to {named(yes)}, and no to {named(no)}."
+    :junction(question, yes, no) =>
+      "asks: {wording.asked(question)} Yes leads to {named(yes)}, and no to {named(no)}."
   }
 }
 
