@@ -12,7 +12,10 @@ const remark = "The engineers have been in overnight, and have refitted the mach
 
 // The lowest floors are too simple to be worth refitting.
 const floors_left_out = 2
-const most_refits = 60
+
+// The night gets the best of a few puzzles, from at most this many tries.
+const puzzles_compared = 4
+const most_refits = 40
 
 // An order is chosen from this many of its desk's best.
 const shortlist_size = 4
@@ -20,14 +23,21 @@ const shortlist_size = 4
 pub fn night_floor(number: Int) -> Floor {
   var rng = random.new(number)
   by_day = floor_refitted_on(number)
+  var puzzles = List<Puzzle>()
   for _ in 0..most_refits {
     maze = by_day.plan.fit(random_fittings(by_day.plan, edit rng)) else continue
     samples = choose_samples(maze, edit rng) else continue
-    puzzle = Puzzle.of(maze, samples) else continue
-    return Floor { ..by_day, remark, puzzle }
+    puzzles.push(Puzzle.of(maze, samples) else continue)
+    if puzzles.size == puzzles_compared { break }
   }
 
-  by_day
+  // If no refit worked, the floor is played as it is by day.
+  puzzle = puzzles.max_by(total_interest) else return by_day
+  Floor { ..by_day, remark, puzzle }
+}
+
+fn total_interest(puzzle: Puzzle) -> Int {
+  puzzle.orders.sum(order => interest(order.wanted, puzzle.maze.send(order.sample)))
 }
 
 // Stepping by seven visits every floor before it comes back to one.

@@ -21,3 +21,4 @@ test "ten nights in a row are on ten different floors" {
 // Saved games and shared links name a night by its number, so a night shouldn't change.
 expect summary(night_floor(1)) == "block>cluck rowed>wed"
 expect summary(night_floor(9)) == "swiped>wiped ledger>edge denim>mined"
+expect summary(night_floor(2)) == "flint>lint revere>sever soiled>tailed"
