@@ -1,3 +1,4 @@
+import widgets/dialog
 import widgets/tooltips
 import ./counter/orders { Orders }
 import ./counter/sender { Sender }
@@ -8,7 +9,11 @@ import ./notice { Notice }
 import ./picture/board { Board }
 import ./picture/description { Description }
 import ./picture/layout { Layout }
+import ./progress
 import ./rules/dictionary { Word }
+
+// A player's progress is never cleared without their say-so.
+claim before progress.erase() { dialog.confirm returned true }
 
 var layout = layout_for_window()
 
@@ -45,6 +50,7 @@ view Page() {
         <Orders/><Sender wants_focus={@layout == :wide} on.send={send(value)}/><Slip/>
       </div>
     </main>
+    <dialog.ConfirmDialog/>
     <tooltips.Tooltips/>
   </div>
 }

@@ -17,6 +17,7 @@ b { color: var(--red-ink); text-align: center }
 .night, .night:hover { border-radius: 4px; background: #1c2444; color: #e8ecff }
 .night b { color: var(--brass-light) }
 .night small { color: inherit }
+button { margin-top: 8px }
 
 @media (max-width: 480px) {
   a { gap: 0 4px; padding-inline: 2px; font-size: 0.9rem }

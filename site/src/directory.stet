@@ -1,4 +1,5 @@
 // The board in the lobby, which lists the floors and the stars that have been earned on each.
+import widgets/dialog
 import ./building/shift { Shift, day_shifts }
 import ./counter/stars { Stars }
 import ./game
@@ -7,6 +8,19 @@ import ./rules/logbook { most_stars }
 import ./sheet { Sheet }
 
 pub view Directory(on.close) {
+  fn ask_to_start_over() {
+    detail = "This clears every delivery, hint and star."
+    if await dialog.confirm(
+      "Start over?",
+      detail: detail,
+      accept: "Clear it all",
+      is_destructive: true,
+    ) {
+      game.start_over()
+      await on.close()
+    }
+  }
+
   night = progress.first_untried_night()
 
   <Sheet title="Directory" on.close={on.close()}>
@@ -22,6 +36,7 @@ pub view Directory(on.close) {
         <li><Listing shift={shift} on.pick={on.close()}/></li>
       }
     </ul>
+    <button class="link" on.click={await ask_to_start_over()}>"Start over…"</button>
   </Sheet>
 }
 

@@ -46,6 +46,13 @@ pub fn clerk(desk: Size) -> Clerk { clerk_at(@shift.number(), desk) }
 
 pub fn take_hint(desk: Size) { progress.take_hint(@shift, @floor.puzzle, desk) }
 
+pub fn start_over() {
+  progress.erase()
+  @latest = none
+  @opening_shift = :day(1)
+  router.push(@opening_shift.address())
+}
+
 pub action send(word: Word) {
   restart if running
 

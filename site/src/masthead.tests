@@ -98,3 +98,17 @@ test "the sound can be turned off, and stays off" {
   tab.reload()
   expect tab.attribute("Sound", "aria-pressed") == "false"
 }
+
+test "starting over asks first, and then clears everything" {
+  tab = open_tab("/")
+  tab.click("Hint for Miss Pym")
+  play(tab, "rats")
+  tab.click("Directory")
+  tab.click("Start over…")
+  tab.click("Cancel")
+  expect orders(tab)[1] == "Mr. Okoro has STAR, from RATS"
+  tab.click("Start over…")
+  tab.click("Clear it all")
+  expect orders(tab) == ["Miss Pym wants RAIN", "Mr. Okoro wants STAR"]
+  expect slip(tab) == "" and tab.count(css(".hint, dialog")) == 0
+}

@@ -23,6 +23,8 @@ pub fn take_hint(shift: Shift, puzzle: Puzzle, desk: Size) {
   @saved.change(it => it.logbooks.get_or_insert(shift.name(), Logbook()).take_hint(puzzle, desk))
 }
 
+pub fn erase() { @saved.set(Progress {}) }
+
 // A night takes a while to generate, so this looks only at whether anything was sent on it.
 pub fn first_untried_night() -> Shift {
   var shift = Shift.night(1)
