@@ -1,8 +1,8 @@
-import ./building/floors { floors }
+import ./building/floors { day_floor }
 import ./rules/dictionary { Word }
 
 fn first_floor_flight(word: Word) -> Flight {
-  Flight(floors[0].plan, floors[0].puzzle.maze.send(word))
+  Flight(day_floor(1).plan, day_floor(1).puzzle.maze.send(word))
 }
 
 fn story(take flight: Flight) -> Text {
@@ -29,7 +29,7 @@ test "a flight tells only of what has happened so far" {
   flight.advance(60.0)
   flight.advance(0.25)
   expect flight.share() == 0.5
-  expect flight.stops_passed().is_empty() and flight.tubes_ridden() == [floors[0].plan.inlet]
+  expect flight.stops_passed().is_empty() and flight.tubes_ridden() == [day_floor(1).plan.inlet]
   flight.finish()
   expect flight.stops_passed() == flight.trip.stops
   expect flight.tubes_ridden().map(tube => tube.to) == [:machine(0), :machine(1), :desk(1)]

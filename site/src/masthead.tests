@@ -1,5 +1,5 @@
 import test_tabs { BrowserTab, css, open_tab, wait }
-import ./building/floors { floors }
+import ./building/floors { day_floors }
 import ./playing { field, launch, orders, play, slip }
 
 with test_tabs
@@ -77,7 +77,7 @@ test "the whole building can be played through, and then the night shift" {
 
   // Sound needs a real browser, which would make this test ten times as slow.
   tab.click("Sound")
-  for floor in floors {
+  for floor in day_floors() {
     for order in floor.puzzle.orders { play(tab, order.sample) }
     tab.click(css(".finished a"))
   }

@@ -17,8 +17,8 @@ const solved = [
 ]
 
 test "each floor asks for what it should, and has the answers that it should" {
-  index = each(0..floors.size)
-  puzzle = floors[index].puzzle
+  index = each(0..floor_count)
+  puzzle = day_floor(index + 1).puzzle
   orders = List.filled_by(
     puzzle.orders.size,
     desk => "{puzzle.orders[desk].wanted}: {puzzle.answers(desk).join(" ")}",
@@ -27,7 +27,7 @@ test "each floor asks for what it should, and has the answers that it should" {
 }
 
 test "every order can be filled with everyday words, all the way along" {
-  for floor in floors {
+  for floor in day_floors() {
     for order in floor.puzzle.orders {
       stops = floor.puzzle.maze.send(order.sample).stops
       expect is_everyday(order.sample) and stops.all(stop => is_everyday(stop.text_out))

@@ -5,7 +5,7 @@ import random { Rng }
 import ../rules/dictionary { Word, all_words, is_everyday }
 import ../rules/maze { Maze, Trip }
 import ../rules/puzzle { Puzzle }
-import ./floors { Floor, floors }
+import ./floors { Floor, day_floor, floor_count }
 import ./refit { is_real_meddling, random_fittings }
 
 const remark = "The engineers have been in overnight, and have refitted the machines."
@@ -41,8 +41,8 @@ fn total_interest(puzzle: Puzzle) -> Int {
 }
 
 // Stepping by seven visits every floor before it comes back to one.
-fn floor_refitted_on(night: Int) -> read Floor {
-  floors[floors_left_out + (night * 7).floor_mod(floors.size - floors_left_out)]
+fn floor_refitted_on(night: Int) -> Floor {
+  day_floor(floors_left_out + 1 + (night * 7).floor_mod(floor_count - floors_left_out))
 }
 
 // Returns none if some desk has no order that's worth asking for.

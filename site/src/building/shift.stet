@@ -1,13 +1,12 @@
 // Which puzzle is being played: one of the floors by day, or one of the endless night shifts.
-import ./floors { Floor, floors }
+import ./floors { Floor, FloorNumber, day_floor, floor_count }
 import ./night { night_floor }
 
-pub type FloorNumber = Int where 1 <= it <= floors.size
 pub type NightNumber = Int where 1 <= it <= 999_999_999
 
 pub type Shift = day(FloorNumber) | night(NightNumber)
 
-pub fn day_shifts() -> List<Shift> { List.filled_by(floors.size, index => :day(index + 1)) }
+pub fn day_shifts() -> List<Shift> { List.filled_by(floor_count, index => :day(index + 1)) }
 
 // Reads the values from an address such as "?floor=3" or "?night=17".
 pub fn Shift.from_query(floor: Str?, night: Str?) -> Shift? {
@@ -39,7 +38,7 @@ pub fn Shift.number(self) -> Int {
 
 pub fn Shift.floor(self) -> Floor {
   match self {
-    :day(number) => floors[number - 1]
+    :day(number) => day_floor(number)
     :night(number) => night_floor(number)
   }
 }
@@ -47,7 +46,7 @@ pub fn Shift.floor(self) -> Floor {
 // The nights begin where the floors end.
 pub fn Shift.next(self) -> Shift? {
   match self {
-    :day(number) => if number < floors.size { :day(number + 1) } else { :night(1) }
+    :day(number) => if number < floor_count { :day(number + 1) } else { :night(1) }
     :night(number) => :night(try NightNumber.of(number + 1))
   }
 }
@@ -55,7 +54,7 @@ pub fn Shift.next(self) -> Shift? {
 pub fn Shift.previous(self) -> Shift? {
   match self {
     :day(number) => :day(try FloorNumber.of(number - 1))
-    :night(number) => if number > 1 { :night(number - 1) } else { :day(floors.size) }
+    :night(number) => if number > 1 { :night(number - 1) } else { :day(floor_count) }
   }
 }
 

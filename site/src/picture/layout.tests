@@ -1,4 +1,4 @@
-import ../building/floors { floors }
+import ../building/floors { day_floors }
 import ./course { Course }
 
 fn covers(machine: Point, point: Point, margin: F64) -> Bool {
@@ -8,7 +8,7 @@ fn covers(machine: Point, point: Point, margin: F64) -> Bool {
 
 test "no tube runs under a machine that it has nothing to do with" {
   layout = each(Layout.wide, Layout.tall)
-  for floor in floors {
+  for floor in day_floors() {
     for tube in floor.plan.tubes() {
       course = Course(tube, layout)
       points = List.filled_by(51, i => course.bearing_at(F64(i) / 50.0).point)
