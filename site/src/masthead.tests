@@ -1,13 +1,13 @@
 import test_tabs { BrowserTab, css, open_tab, wait }
 import ./building/floors { day_floors }
-import ./playing { field, launch, orders, play, slip }
+import ./playing { field, launch, open_muted, orders, play, slip }
 
 with test_tabs
 
 fn indicator(tab: BrowserTab) -> Text { tab.texts(css(".indicator")).join("") }
 
 test "the lift goes up and down, and Back undoes it" {
-  tab = open_tab("/")
+  tab = open_muted("/")
   expect tab.attribute(css(".lift:first-child"), "aria-disabled") == "true"
   tab.click("Up a floor")
   tab.click("Up a floor")
@@ -19,12 +19,12 @@ test "the lift goes up and down, and Back undoes it" {
 }
 
 test "an address that names no floor opens the first" {
-  expect indicator(open_tab(each("/?floor=13", "/?floor=x", "/?night=0")))
+  expect indicator(open_muted(each("/?floor=13", "/?floor=x", "/?night=0")))
     == "Floor 1 The Mail Room"
 }
 
 test "finishing a floor offers the next, which is where the page then opens" {
-  tab = open_tab("/")
+  tab = open_muted("/")
   play(tab, "rats")
   expect not tab.is_visible("Every order is filled!")
   tab.click("Hint for Miss Pym")
@@ -39,7 +39,7 @@ test "finishing a floor offers the next, which is where the page then opens" {
 }
 
 test "leaving in mid-flight keeps the delivery, and brings nothing along" {
-  tab = open_tab("/")
+  tab = open_muted("/")
   launch(tab, "rats")
   tab.type(field, "half")
   wait(1s)
@@ -50,7 +50,7 @@ test "leaving in mid-flight keeps the delivery, and brings nothing along" {
 }
 
 test "the directory shows each floor's stars, and goes to the one that's picked" {
-  tab = open_tab("/?floor=2")
+  tab = open_muted("/?floor=2")
   tab.click("Hint for Mrs. Rao")
   for word in ["frozen", "valley", "food"] { play(tab, word) }
   tab.click("Down a floor")
@@ -63,7 +63,7 @@ test "the directory shows each floor's stars, and goes to the one that's picked"
 }
 
 test "two tabs playing at once both keep their deliveries" {
-  (one, other) = (open_tab("/"), open_tab("/"))
+  (one, other) = (open_muted("/"), open_muted("/"))
   launch(one, "rats")
   launch(other, "grain")
   wait(6s)
@@ -73,10 +73,8 @@ test "two tabs playing at once both keep their deliveries" {
 
 test "the whole building can be played through, and then the night shift" {
   set_time_limit(120s)
-  tab = open_tab("/")
+  tab = open_muted("/")
 
-  // Sound needs a real browser, which would make this test ten times as slow.
-  tab.click("Sound")
   for floor in day_floors() {
     for order in floor.puzzle.orders { play(tab, order.sample) }
     tab.click(css(".finished a"))
@@ -100,7 +98,7 @@ test "the sound can be turned off, and stays off" {
 }
 
 test "starting over asks first, and then clears everything" {
-  tab = open_tab("/")
+  tab = open_muted("/")
   tab.click("Hint for Miss Pym")
   play(tab, "rats")
   tab.click("Directory")

@@ -1,6 +1,14 @@
-import test_tabs { BrowserTab, css }
+import test_tabs { BrowserTab, css, open_blank_tab }
 
 pub const field = "Type a word that will arrive as a desk wants it"
+
+// Sound needs a real browser, which makes a test ten times as slow.
+pub fn open_muted(address: Str) -> BrowserTab {
+  tab = open_blank_tab()
+  tab.store(:local, "meddling-tubes-muted", "true")
+  tab.visit(address)
+  tab
+}
 
 pub fn launch(tab: BrowserTab, word: Str) {
   tab.type(field, word)

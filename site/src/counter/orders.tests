@@ -1,5 +1,5 @@
 import test_tabs { BrowserTab, css, open_tab }
-import ../playing { launch, play, verdict }
+import ../playing { launch, open_muted, play, verdict }
 
 with test_tabs
 
@@ -8,7 +8,7 @@ fn hints(tab: BrowserTab) -> List<Text> { tab.texts(css(".orders .hint")) }
 fn stars(tab: BrowserTab) -> List<Text> { tab.texts(css(".orders .stars")) }
 
 test "hints show more and more of an answer, and then run out" {
-  tab = open_tab("/")
+  tab = open_muted("/")
   expect hints(tab).is_empty()
   for expected in ["Try T _ _ _ _", "Try TRA _ _", "Try TRAIN"] {
     tab.click("Hint for Miss Pym")
@@ -19,7 +19,7 @@ test "hints show more and more of an answer, and then run out" {
 }
 
 test "a hint costs its own order a star, even after a reload, and a miss costs nothing" {
-  tab = open_tab("/")
+  tab = open_muted("/")
   tab.click("Hint for Miss Pym")
   tab.reload()
   play(tab, "pots")
@@ -30,7 +30,7 @@ test "a hint costs its own order a star, even after a reload, and a miss costs n
 }
 
 test "a hint marks the way to its desk until the order is filled" {
-  tab = open_tab("/")
+  tab = open_muted("/")
   tab.click("Hint for Mr. Okoro")
   expect tab.count(css(".hinted")) == 3
 
@@ -41,13 +41,13 @@ test "a hint marks the way to its desk until the order is filled" {
 }
 
 test "no star can be spent while the answer is on its way" {
-  tab = open_tab("/")
+  tab = open_muted("/")
   launch(tab, "rats")
   expect tab.is_disabled("Hint for Mr. Okoro")
 }
 
 test "a delivery names the other words that would have done" {
-  tab = open_tab("/")
+  tab = open_muted("/")
   play(tab, "drain")
   expect verdict(tab) == "Delivered! Miss Pym got RAIN. BRAIN, GRAIN or TRAIN would have done too."
   tab.visit("/?floor=5")
