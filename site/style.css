@@ -99,7 +99,7 @@ body, .office { background: var(--wood) }
 }
 
 /* A phone gets the tall picture, and the field stays in reach while the page scrolls. */
-@media (max-width: 760px) and (orientation: portrait) {
+@media (max-width: 900px) and (orientation: portrait) {
   .board { min-height: 0; margin: 0 2px 6px; scroll-margin-bottom: 7rem }
 
   /* A short maze fits on the first screen, and a long one fits once the masthead has scrolled off. */

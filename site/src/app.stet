@@ -18,7 +18,7 @@ claim before progress.erase() { dialog.confirm returned true }
 var layout = layout_for_window()
 
 fn layout_for_window() -> Layout {
-  if Window.matches_media("(max-width: 760px) and (orientation: portrait)") { :tall } else { :wide }
+  if Window.matches_media("(max-width: 900px) and (orientation: portrait)") { :tall } else { :wide }
 }
 
 task follow_window {

@@ -6,10 +6,10 @@ p { margin: 0 }
   z-index: 1;
   display: flex;
   flex-wrap: wrap;
-  gap: 2px 16px;
+  gap: 4px 16px;
   align-items: center;
   justify-content: center;
-  padding: 4px 4px 4px 18px;
+  padding: 4px 6px 4px 16px;
   border-radius: 9px;
   background: var(--paper);
   box-shadow: 0 0 28px #ffd95e99;

@@ -72,7 +72,7 @@ pub const designs: List<Design> = [
       :junction(:has_length(3)), :station(:trade('i', 'u')), :station(:reverse),
       :station(:next_vowel), :junction(:starts_a_to_m),
     ],
-    samples: ["ward", "guns"],
+    samples: ["ward", "put"],
   },
   Design {
     title: "Personnel",

@@ -5,7 +5,7 @@ const solved = [
   "rain: brain drain grain train; star: rats",
   "froze: frozen; volley: valley; good: food",
   "knots: stink; trap: parts",
-  "drew: ward; snag: guns",
+  "drew: ward; pot: put",
   "never: clever; lose: closer closes; track: struck",
   "era: aware scare share spare stare; sip: strip; bell: ball",
   "wives: olives; rowing: sowing; lung: plunge",

@@ -20,7 +20,7 @@ input {
 .recent { display: flex; flex-wrap: wrap; gap: 0 10px; align-items: baseline; margin: 6px 0 0; color: var(--faded-ink); font-size: 0.9rem }
 .recent button { font-family: var(--font-typed); font-weight: bold }
 
-@media (max-width: 760px) and (orientation: portrait) {
+@media (max-width: 900px) and (orientation: portrait) {
   form { gap: 4px }
   label { font-size: 0.9rem }
   input, .keys button { height: 46px }
