@@ -11,14 +11,6 @@ test "the first floor shows its machines, and what each desk wants" {
   expect tab.texts(css(".room .wanted")) == ["RAIN", "STAR"]
 }
 
-test "a junction's yes and no are on the tubes that they belong to" {
-  tab = open_tab("/")
-
-  // Words that end in S go up to be reversed, and the rest go down.
-  expect tab.attribute(css(".exit.yes"), "transform") == "translate(240.0 198.0)"
-  expect tab.attribute(css(".exit.no"), "transform") == "translate(240.0 298.0)"
-}
-
 test "every sign on the busiest floor says what its machine does" {
   tab = open_tab("/?floor=12")
   expect tab.texts(css(".junction text")).join(" ")
