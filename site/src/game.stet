@@ -25,6 +25,10 @@ pub live flight = @dispatch?.flight
 pub live is_flying = @flight?.beat() is not none
 pub live trip = @flight?.trip
 pub live landed_trip = if @is_flying { none } else { @trip }
+
+pub live is_delivered =
+  @landed_trip is some(landed) and @floor.puzzle.filled_desk(landed.word) is not none
+
 pub live stops_passed = @flight?.stops_passed() else []
 pub live tubes_ridden = @flight?.tubes_ridden() else []
 pub live busy_machine = @flight?.busy_machine()
@@ -101,7 +105,7 @@ fn noise_of(flight: Flight) -> Noise? {
     some(:change(_)) => :clatter
     some(:burst(_)) => :pop
     none if flight.trip.ending is :burst(_) => none
-    none => if @floor.puzzle.filled_desk(flight.trip.word) is none { :grumble } else { :bell }
+    none => if @is_delivered { :bell } else { :grumble }
   }
 }
 

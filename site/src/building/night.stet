@@ -1,6 +1,5 @@
 // The night shifts. Each takes one floor's tubes, fits them with new machines, and finds new orders
-// by sending the whole dictionary through. Its number is its seed, so friends can play the same
-// one.
+// by sending the whole dictionary through. A night's number is its seed, so it can be shared.
 import random { Rng }
 import ../rules/dictionary { Word, all_words, is_everyday }
 import ../rules/maze { Maze, Trip }

@@ -4,9 +4,6 @@ import ../rules/maze { Stop, Trip }
 import ../wording
 
 pub view Slip() {
-  live is_delivered =
-    game.landed_trip is some(trip) and game.floor.puzzle.filled_desk(trip.word) is not none
-
   <section class="paper slip" tabindex="-1">
     <header>
       <h2>"Tracking slip"</h2>
@@ -24,7 +21,7 @@ pub view Slip() {
         "Nothing is in the tubes. Send any word to see where it goes, since a miss costs nothing."
       </p>
     }
-    <p role="status" class.delivered={@is_delivered}>
+    <p role="status" class.delivered={game.is_delivered}>
       if game.landed_trip is some(trip) { {verdict(trip)} }
     </p>
   </section>
@@ -54,7 +51,7 @@ fn verdict(trip: Trip) -> Text {
     :burst(scraps) => "Pop! {scraps.upper_ascii()} isn’t a word here, so the canister burst."
     :arrived(desk, word) => {
       (name, wanted) = (game.clerk(desk).title, game.floor.puzzle.orders[desk].wanted)
-      if game.floor.puzzle.filled_desk(trip.word) is none {
+      if not game.is_delivered {
         "{name} got {word.upper_ascii()}, but asked for {wanted.upper_ascii()}."
       } else {
         "Delivered! {name} got {word.upper_ascii()}. {other_answers(desk, trip.word)}"

@@ -51,7 +51,7 @@ pub view Board(layout: Layout) {
 
 fn mood_at(desk: Size) -> Mood {
   if game.landed_trip is some(trip) and trip.ending is :arrived(reached, _) and reached == desk {
-    return if game.floor.puzzle.filled_desk(trip.word) is none { :puzzled } else { :pleased }
+    return if game.is_delivered { :pleased } else { :puzzled }
   }
 
   if game.logbook.is_filled(game.floor.puzzle, desk) { :pleased } else { :waiting }
