@@ -8,7 +8,7 @@
 .hinted { fill: none; stroke: #7dfcff; stroke-width: 9; stroke-linecap: round; stroke-dasharray: 0 20 }
 
 @media (prefers-reduced-motion: no-preference) {
-  .hinted { animation: march 0.7s linear infinite }
+  .hinted { animation: march 0.7s linear 10 }
 }
 
 @keyframes march { to { stroke-dashoffset: -20 } }
