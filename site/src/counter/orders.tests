@@ -54,3 +54,14 @@ test "a delivery names the other words that would have done" {
   play(tab, "closes")
   expect verdict(tab).ends_with("got LOSE. CLOSER would have done too.")
 }
+
+test "whichever answer is sent, the slip names all the rest and not that one" {
+  (sent, rest) = each(
+    ("aware", "SCARE, SHARE, SPARE or STARE"),
+    ("share", "AWARE, SCARE, SPARE or STARE"),
+    ("stare", "AWARE, SCARE, SHARE or SPARE"),
+  )
+  tab = open_muted("/?floor=6")
+  play(tab, sent)
+  expect verdict(tab) == "Delivered! Mr. Grubb got ERA. {rest} would have done too."
+}

@@ -1,5 +1,6 @@
 // The tracking slip, which tells the story of the latest canister.
 import ../game
+import ../rules/dictionary { Word }
 import ../rules/maze { Stop, Trip }
 import ../wording
 
@@ -60,9 +61,8 @@ fn verdict(trip: Trip) -> Text {
   }
 }
 
-fn other_answers(desk: Size, sent: Str) -> Text {
-  others =
-    game.floor.puzzle.answers(desk).filter(word => word != sent).map(word => word.upper_ascii())
+fn other_answers(desk: Size, sent: Word) -> Text {
+  others = game.floor.puzzle.other_answers(desk, sent).map(word => word.upper_ascii())
   match others {
     [] => "No other word would have done."
     [only] => "{only} would have done too."

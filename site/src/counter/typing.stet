@@ -1,9 +1,15 @@
 // Reading the word that a player has typed.
-import ../rules/dictionary { Word, longest_word }
+import ../rules/dictionary { Word, is_listed, longest_word }
 
 pub type Typed = word(Word) | refused(reason: Text)
 
 pub fn read_typed(typed: Str) -> Typed {
+  // Just the listed words get in, and the word that's sent is the one that was typed.
+  claim match result {
+    :word(word) => word == typed.trim().lower_ascii()
+    :refused(_) => not is_listed(typed.trim().lower_ascii())
+  }
+
   text = typed.trim().lower_ascii()
   if Word.of(text) is some(word) { return :word(word) }
 
@@ -18,6 +24,13 @@ pub fn read_typed(typed: Str) -> Typed {
       "{text.upper_ascii()} isn’t in the office dictionary."
     }
   )
+}
+
+// No listed word is turned away, whichever of its letters are typed as capitals.
+pub proof fn every_word_gets_in(word: Word, typed: Str) {
+  require typed.size == word.size
+  require every i in 0..word.size { typed[i] == word[i] or typed[i] + ('a' - 'A') == word[i] }
+  claim read_typed(typed) == :word(word)
 }
 
 expect read_typed(" Rats ") == :word("rats")

@@ -42,7 +42,25 @@ pub fn Puzzle.filled_desk(self, word: Word) -> Size? {
 
 // Every word in the dictionary that would deliver this desk's order.
 pub fn Puzzle.answers(self, desk: Size) -> List<Word> {
+  claim every word: Word {
+    result.count_of(word) == if delivers(self, word, desk) { 1 } else { 0 }
+  }
+
   all_words().filter(word => @filled_desk(word) == desk).sorted()
+}
+
+// The words that would have done as well as the one that was sent.
+pub fn Puzzle.other_answers(self, desk: Size, sent: Word) -> List<Word> {
+  claim every word: Word {
+    result.count_of(word) == if word != sent and delivers(self, word, desk) { 1 } else { 0 }
+  }
+
+  @answers(desk).filter(word => word != sent)
+}
+
+spec fn delivers(puzzle: Puzzle, word: Word, desk: Size) -> Bool {
+  desk < puzzle.orders.size
+    and puzzle.maze.send(word).ending == :arrived(desk, puzzle.orders[desk].wanted)
 }
 
 // No desk is left waiting for something that can't be sent.
