@@ -11,9 +11,13 @@ import ./picture/description { Description }
 import ./picture/layout { Layout }
 import ./progress
 import ./rules/dictionary { Word }
+import ./sound
 
 // A player's progress is never cleared without their say-so.
 claim before progress.erase() { dialog.confirm returned true }
+
+// Nothing else writes to the browser's storage, and each of the other two has a claim of its own.
+claim never uses Storage.set except [progress.record, progress.erase, sound.toggle_mute]
 
 var layout = layout_for_window()
 

@@ -1,7 +1,7 @@
 // The state of play.
 import router
 import ./building/clerks { Clerk, clerk_at }
-import ./building/shift { Shift }
+import ./building/shift { Posting, Shift }
 import ./flight { Flight }
 import ./progress
 import ./rules/dictionary { Word }
@@ -12,7 +12,8 @@ import ./sound { Noise }
 var opening_shift = progress.first_unfinished()
 
 pub live shift = Shift.from_query(router.query("floor"), router.query("night")) else @opening_shift
-pub live floor = @shift.floor()
+live posting = Posting(@shift)
+pub live floor = @posting.floor
 
 // A word is saved as soon as it's sent, so that leaving in mid-flight loses nothing. The page goes
 // on showing the logbook from before until the canister has landed.
@@ -48,7 +49,7 @@ pub live has_just_finished =
 
 pub fn clerk(desk: Size) -> Clerk { clerk_at(@shift.number(), desk) }
 
-pub fn take_hint(desk: Size) { progress.take_hint(@shift, @floor.puzzle, desk) }
+pub fn take_hint(desk: Size) { progress.record(@posting, :hint(desk)) }
 
 pub fn start_over() {
   progress.erase()
@@ -66,7 +67,7 @@ pub action send(word: Word) {
     logbook_before: progress.logbook_for(@shift),
   }
 
-  progress.note_sent(@shift, word)
+  progress.record(@posting, :send(word))
   sound.play(:whoosh)
   await fly()
 }

@@ -1,29 +1,21 @@
-// What's saved in the browser: a logbook for each shift that's been played.
-import json { Json }
+// Keeps the saved game in the browser.
 import storage
-import ./building/shift { Shift, day_shifts }
-import ./rules/dictionary { Word }
+import ./building/shift { Posting, Shift, day_shifts }
 import ./rules/logbook { Logbook }
-import ./rules/puzzle { Puzzle }
+import ./saved_game { Move, Progress }
 
-data Progress { logbooks: Map<Text, Logbook> = Map() }
-Progress is Json
+live saved = storage.slot("meddling-tubes", Progress())
 
-live saved = storage.slot("meddling-tubes", Progress {})
+pub fn logbook_for(shift: Shift) -> Logbook { @saved.value.logbook_for(shift) }
 
-pub fn logbook_for(shift: Shift) -> Logbook {
-  @saved.value.logbooks.get(shift.name()) else Logbook()
+// Every move is saved here, and is played on the newest save, which another tab may have written.
+pub fn record(posting: Posting, move: Move) {
+  claim Progress.play called
+
+  @saved.change(it => it.play(posting, move))
 }
 
-pub fn note_sent(shift: Shift, word: Word) {
-  @saved.change(it => it.logbooks.get_or_insert(shift.name(), Logbook()).note_sent(word))
-}
-
-pub fn take_hint(shift: Shift, puzzle: Puzzle, desk: Size) {
-  @saved.change(it => it.logbooks.get_or_insert(shift.name(), Logbook()).take_hint(puzzle, desk))
-}
-
-pub fn erase() { @saved.set(Progress {}) }
+pub fn erase() { @saved.set(Progress()) }
 
 // A night takes a while to generate, so this looks only at whether anything was sent on it.
 pub fn first_untried_night() -> Shift {

@@ -43,6 +43,12 @@ pub fn Shift.floor(self) -> Floor {
   }
 }
 
+// A shift with its own floor, which is kept because a night takes a while to generate.
+pub type Posting { pub readonly shift: Shift, pub readonly floor: Floor }
+  claim identical(@floor, @shift.floor())
+
+pub fn Posting.new(shift: Shift) -> Posting { Posting { shift, floor: shift.floor() } }
+
 // The nights begin where the floors end.
 pub fn Shift.next(self) -> Shift? {
   match self {
