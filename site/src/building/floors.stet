@@ -2,13 +2,27 @@
 import ../rules/dictionary { Word }
 import ../rules/puzzle { Puzzle }
 import ./designs { Design, designs }
-import ./plan { Plan }
+import ./plan { Plan, follows_plan }
 
 pub const floor_count = designs.size
 
 pub type FloorNumber = Int where 1 <= it <= floor_count
 
-pub data Floor { title: Text, remark: Text, plan: Plan, puzzle: Puzzle }
+pub type Floor {
+  pub readonly title: Text,
+  pub readonly remark: Text,
+  pub readonly plan: Plan,
+  pub readonly puzzle: Puzzle,
+}
+  // The picture is drawn from the plan, and words are sent through the maze.
+  claim follows_plan(@puzzle.maze, @plan)
+
+// The same tubes, with other machines and other orders.
+pub fn Floor.refitted(take self, remark: Str, take puzzle: Puzzle) -> Floor {
+  proved require follows_plan(puzzle.maze, @plan)
+
+  Floor { ..self, remark, puzzle }
+}
 
 pub fn day_floor(number: FloorNumber) -> Floor { built(designs[number - 1]) }
 

@@ -32,7 +32,7 @@ pub fn night_floor(number: Int) -> Floor {
 
   // If no refit worked, the floor is played as it is by day.
   puzzle = puzzles.max_by(total_interest) else return by_day
-  Floor { ..by_day, remark, puzzle }
+  by_day.refitted(remark, puzzle)
 }
 
 fn total_interest(puzzle: Puzzle) -> Int {

@@ -19,7 +19,50 @@ pub type Exits = onward(Tube) | fork(yes: Tube, no: Tube)
 // The spot for one machine.
 pub data Site { cell: Cell, exits: Exits }
 
-pub data Plan { inlet: Tube, sites: List<Site>, desks: List<Cell>, columns: Int, rows: Int }
+pub type Plan {
+  pub readonly inlet: Tube,
+  pub readonly sites: List<Site>,
+  pub readonly desks: List<Cell>,
+  pub readonly columns: Int,
+  pub readonly rows: Int,
+}
+  // Each tube runs from its own machine to the very spot of the machine or desk that it serves.
+  claim @inlet.to == entrance and ends_at_its_place(@inlet, @sites, @desks)
+  claim every site in @sites { is_plumbed_in(site, @sites, @desks) }
+
+// A junction's two tubes lead to different places, so the place tells which one a canister took.
+fn is_plumbed_in(site: Site, sites: [Site], desks: [Cell]) -> Bool {
+  match site.exits {
+    :onward(tube) => tube.corners.first() == site.cell and ends_at_its_place(tube, sites, desks)
+    :fork(yes, no) => yes.to != no.to
+      and yes.corners.first() == site.cell
+      and ends_at_its_place(yes, sites, desks)
+      and no.corners.first() == site.cell
+      and ends_at_its_place(no, sites, desks)
+  }
+}
+
+fn ends_at_its_place(tube: Tube, sites: [Site], desks: [Cell]) -> Bool {
+  match tube.to {
+    :machine(index) => index < sites.size and tube.corners.last() == sites[index].cell
+    :desk(desk) => desk < desks.size and tube.corners.last() == desks[desk]
+  }
+}
+
+// The maze sends a canister just where the plan's tubes go, with yes and no on the same tubes.
+pub spec fn follows_plan(maze: Maze, plan: Plan) -> Bool {
+  maze.desk_count == plan.desks.size
+    and maze.machines.size == plan.sites.size
+    and every index, site in plan.sites { suits_site(maze.machines[index], site) }
+}
+
+spec fn suits_site(machine: Machine, site: Site) -> Bool {
+  match machine {
+    :station(_, next) => site.exits is :onward(tube) and tube.to == next
+    :junction(_, if_yes, if_no) =>
+      site.exits is :fork(yes, no) and yes.to == if_yes and no.to == if_no
+  }
+}
 
 // What's installed at a site.
 pub type Fitting = station(Change) | junction(Question)
@@ -49,6 +92,8 @@ pub fn Plan.tubes(self) -> List<Tube> { [@inlet] + @sites.flat_map(site => site.
 
 // Returns none unless there's a fitting of the right kind for each site.
 pub fn Plan.fit(self, fittings: [Fitting]) -> Maze? {
+  claim if result is some(maze) { follows_plan(maze, self) }
+
   if fittings.size != @sites.size { return none }
 
   var machines = List<Machine>()
@@ -79,12 +124,11 @@ const desk_marks = "1234".char_list()
 
 type Sketch { marks: Map<Cell, Char> }
 
-// Returns none if the sketch has a loose end, or a junction whose tubes lead to the same place.
+// Returns none if the sketch has a loose end, a junction whose tubes lead to the same place, or a
+// tube that ends at a mark which is repeated or out of sequence.
 pub fn Plan.read(text: Str) -> Plan? {
   sketch = Sketch(text)
   inlet = try sketch.onward_tube(try sketch.find('@'))
-  if inlet.to != entrance { return none }
-
   var sites = List<Site>()
   for mark in machine_marks {
     cell = sketch.find(mark) else break
@@ -92,6 +136,9 @@ pub fn Plan.read(text: Str) -> Plan? {
   }
 
   desks = desk_marks.filter_map(mark => sketch.find(mark))
+  if inlet.to != entrance or not ends_at_its_place(inlet, sites, desks) { return none }
+  if not sites.all(site => is_plumbed_in(site, sites, desks)) { return none }
+
   lines = text.lines()
   Plan { inlet, sites, desks, columns: try lines.map(line => line.size).max(), rows: lines.size }
 }
@@ -117,8 +164,7 @@ fn Sketch.find(self, wanted: Char) -> Cell? {
 
 fn Sketch.exits(self, cell: Cell) -> Exits? {
   if @onward_tube(cell) is some(tube) { return :onward(tube) }
-  (yes, no) = (try @branch(cell, 'Y'), try @branch(cell, 'N'))
-  if yes.to == no.to { none } else { :fork(yes, no) }
+  :fork(try @branch(cell, 'Y'), try @branch(cell, 'N'))
 }
 
 fn Sketch.onward_tube(self, start: Cell) -> Tube? {

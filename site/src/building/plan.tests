@@ -31,3 +31,15 @@ test "a sketch with a loose end is refused" {
   expect Plan.read("@>-a>-1") is not none
   expect Plan.read(each("", "@>-a>- 1", "@>-aY-1", "@>-1", "@>-a>>-<")) is none
 }
+
+test "a sketch is refused if a tube would be drawn to one place and deliver to another" {
+  expect Plan.read("@>-a>-b>-1 2") is not none
+
+  // In turn, these have a second desk 1, a second machine b, no desk 2 and no desk 1.
+  expect Plan.read(each("1 @>-a>-1", "b>-1 @>-a>-b>-1", "@>-a>-3 1", "@>-a>-2 3")) is none
+}
+
+test "a junction is refused if both its tubes lead to the same place" {
+  expect Plan.read("@>-aY-1\n   N\n   >--2") is not none
+  expect Plan.read("@>-aY-1\n   N  |\n   >--^") is none
+}
