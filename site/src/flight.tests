@@ -1,9 +1,7 @@
 import ./building/floors { day_floor }
 import ./rules/dictionary { Word }
 
-fn first_floor_flight(word: Word) -> Flight {
-  Flight(day_floor(1).plan, day_floor(1).puzzle.maze.send(word))
-}
+fn first_floor_flight(word: Word) -> Flight { Flight(day_floor(1), word) }
 
 fn story(take flight: Flight) -> Text {
   var told = List<Text>()

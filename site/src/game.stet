@@ -63,7 +63,7 @@ pub action send(word: Word) {
 
   @latest = Dispatch {
     shift: @shift,
-    flight: Flight(@floor.plan, @floor.puzzle.maze.send(word)),
+    flight: Flight(@floor, word),
     logbook_before: progress.logbook_for(@shift),
   }
 

@@ -50,7 +50,7 @@ pub type Ending = arrived(desk: Size, word: Word) | burst(scraps: Text)
 pub data Trip { word: Word, stops: List<Stop>, ending: Ending }
 
 // The machine acts on the word that it's handed, and knows nothing of the word that was sent.
-spec fn obeys_machine(maze: Maze, stop: Stop) -> Bool {
+pub spec fn obeys_machine(maze: Maze, stop: Stop) -> Bool {
   stop.machine < maze.machines.size and match maze.machines[stop.machine] {
     :station(change, next) => stop.text_out == change.apply(stop.word_in) and stop.next == next
     :junction(question, yes, no) => stop.text_out == stop.word_in
