@@ -1,4 +1,5 @@
 import ../rules/dictionary { is_everyday }
+import ./plan { Cell, Tube }
 
 // Each floor's orders, with every word that fills them. A separate program worked these out.
 const solved = [
@@ -33,4 +34,44 @@ test "every order can be filled with everyday words, all the way along" {
       expect is_everyday(order.sample) and stops.all(stop => is_everyday(stop.text_out))
     }
   }
+}
+
+type Passage = across | upright | turning
+
+// How a tube goes through each cell between its two ends.
+fn passages(tube: Tube) -> Map<Cell, Passage> {
+  var found = Map<Cell, Passage>()
+  for i in 1..tube.corners.size {
+    (from, to) = (tube.corners[i - 1], tube.corners[i])
+    for column in min(from.column, to.column) + 1..max(from.column, to.column) {
+      found[Cell { column, row: from.row }] = :across
+    }
+
+    for row in min(from.row, to.row) + 1..max(from.row, to.row) {
+      found[Cell { column: from.column, row }] = :upright
+    }
+
+    if i > 1 { found[from] = :turning }
+  }
+
+  found
+}
+
+test "tubes that lead to different places meet only where one goes straight over the other" {
+  var crossings = 0
+  for floor in day_floors() {
+    tubes = floor.plan.tubes()
+    for i, tube in tubes {
+      for other in tubes[..i].filter(other => other.to != tube.to) {
+        for cell, passage in passages(tube) {
+          other_passage = passages(other).get(cell) else continue
+          expect (passage, other_passage) is (:across, :upright) | (:upright, :across)
+          crossings += 1
+        }
+      }
+    }
+  }
+
+  // There's one on each of floors 1, 2, 3, 5, 7 and 11.
+  expect crossings == 6
 }
