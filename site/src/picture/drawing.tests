@@ -100,7 +100,8 @@ pub fn Line.degrees_at(self, spot: Spot) -> F64? {
   for i in 1..@spots.size {
     (from, to) = (@spots[i - 1], @spots[i])
     (across, down) = (to.x - from.x, to.y - from.y)
-    along = ((spot.x - from.x) * across + (spot.y - from.y) * down) / (across * across + down * down)
+    along =
+      ((spot.x - from.x) * across + (spot.y - from.y) * down) / (across * across + down * down)
     share = along.clamp(0.0, 1.0)
 
     // The page rounds its numbers to a tenth.

@@ -16,7 +16,9 @@ pub type Puzzle { pub readonly maze: Maze, pub readonly orders: List<Order> }
 // Sends one sample for each desk, which then asks for whatever arrived. Returns none if a sample
 // bursts, or reaches another desk.
 pub fn Puzzle.of(take maze: Maze, samples: [Word]) -> Puzzle? {
-  claim if result is some(puzzle) { identical(puzzle.maze, maze) }
+  claim if result is some(puzzle) {
+    identical(puzzle.maze, maze) and puzzle.orders.map(order => order.sample) == samples
+  }
 
   if samples.size != maze.desk_count { return none }
 
