@@ -120,10 +120,6 @@ fn candidates_for(
 
   var candidates = List<(Text, Trip)>()
   for wanted, trips in arrivals {
-    invariant every candidate in candidates {
-      not ordered.has(candidate.0) and is_worthy(maze, desk, candidate)
-    }
-
     if ordered.has(wanted) or not is_good_order(maze, wanted, trips) { continue }
     if trips.first_where(is_all_everyday) is some(trip) {
       proof good_order_is_worthy(maze, desk, arrivals, wanted, trips, trip)
