@@ -83,6 +83,8 @@ pub fn Logbook.first_open_desk(self, puzzle: Puzzle) -> Size? {
 
 pub fn Logbook.stars(self, puzzle: Puzzle, desk: Size) -> Int {
   claim 0 <= result <= most_stars
+  claim result
+    == if @is_filled(puzzle, desk) { max(3 - @hinted_desks.count_of(desk), 0) } else { 0 }
 
   if @is_filled(puzzle, desk) { most_stars - @hints(desk) } else { 0 }
 }
