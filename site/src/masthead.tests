@@ -110,3 +110,16 @@ test "starting over asks first, and then clears everything" {
   expect orders(tab) == ["Miss Pym wants RAIN", "Mr. Okoro wants STAR"]
   expect slip(tab) == "" and tab.count(css(".hint, dialog")) == 0
 }
+
+test "a shared link gives a friend the same puzzle, whatever either has played" {
+  set_time_limit(120s)
+  mine = open_muted("/?night=999999997")
+  play(mine, "stab")
+  mine.click("Up a floor")
+  expect mine.address() == "/?night=999999998"
+
+  friends = open_tab(mine.address(), browser: "a friend's")
+  expect indicator(friends) == "Night 999999998 Foreign Sales"
+  expect friends.texts(css(".room .wanted")) == ["BILLS", "ILL", "MIME"]
+  expect friends.texts(css(".stage")) == mine.texts(css(".stage"))
+}

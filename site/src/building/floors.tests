@@ -75,3 +75,16 @@ test "tubes that lead to different places meet only where one goes straight over
   // There's one on each of floors 1, 2, 3, 5, 7 and 11.
   expect crossings == 6
 }
+
+test "no order has a short cut: every station changes every answer" {
+  puzzle = day_floor(each(1..=floor_count)).puzzle
+  for desk, order in puzzle.orders {
+    for answer in puzzle.answers(desk) {
+      expect answer != order.wanted
+      for stop in puzzle.maze.send(answer).stops {
+        expect puzzle.maze.machines[stop.machine] is :junction(_, _, _)
+          or stop.text_out != stop.word_in
+      }
+    }
+  }
+}

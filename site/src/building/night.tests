@@ -1,3 +1,7 @@
+import ../rules/maze { Machine, Place }
+import ../rules/spelling { Change }
+import ../wording
+
 fn summary(floor: Floor) -> Text {
   floor.puzzle.orders.map(order => "{order.sample}>{order.wanted}").join(" ")
 }
@@ -22,3 +26,43 @@ test "ten nights in a row are on ten different floors" {
 expect summary(night_floor(1)) == "block>cluck rowed>wed"
 expect summary(night_floor(9)) == "swiped>wiped ledger>edge denim>mined"
 expect summary(night_floor(2)) == "flint>lint revere>sever soiled>tailed"
+
+fn place_name(place: Place) -> Text {
+  match place {
+    :machine(index) => "{index}"
+    :desk(desk) => "d{desk}"
+  }
+}
+
+fn machine_name(machine: Machine) -> Text {
+  match machine {
+    :station(change, next) => "{wording.plate(change)}{letters_of(change)}>{place_name(next)}"
+    :junction(question, yes, no) => {
+      (small, large) = wording.sign(question)
+      "{small} {large}>{place_name(yes)}/{place_name(no)}"
+    }
+  }
+}
+
+fn letters_of(change: Change) -> Text {
+  if change is :replace(one, other) | :trade(one, other) { " {one}{other}" } else { "" }
+}
+
+// All that a link's night is: its floor, each machine and where it leads, and its orders.
+fn pin(number: Int, floor: Floor) -> Text {
+  machines = floor.puzzle.maze.machines.map(machine_name).join(", ")
+  "{number}: {floor.title} | {machines} | {summary(floor)}"
+}
+
+// If this fails, links that people have shared lead to other puzzles, and their saved deliveries
+// for those nights are lost. Write the file afresh only if that's what is meant.
+const pinned: Str = embed "pinned_nights.txt"
+
+test "a night keeps its machines and its orders, and is never just its floor by day" {
+  set_time_limit(120s)
+  line = pinned.lines()[each(0..pinned.lines().size)]
+  number = line.cut(':').0.to_int() else panic("a line begins with its night's number")
+  floor = night_floor(number)
+  expect pin(number, floor) == line
+  expect floor.puzzle.maze != floor_refitted_on(number).puzzle.maze
+}

@@ -14,6 +14,12 @@ pub fn Shift.from_query(floor: Str?, night: Str?) -> Shift? {
   :day(try FloorNumber.of(try floor?.to_int()))
 }
 
+// The number in a link is read back as the same floor or night.
+pub proof fn links_read_back(floor: FloorNumber, night: NightNumber) {
+  claim Shift.from_query("{floor}", none) == :day(floor)
+  claim Shift.from_query(none, "{night}") == :night(night)
+}
+
 pub fn Shift.address(self) -> Href {
   match self {
     :day(number) => "?floor={number}"

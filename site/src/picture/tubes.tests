@@ -26,7 +26,7 @@ fn signs(machine: Machine) -> Text {
 test "followed from the inlet, the tubes that are drawn are the maze that words go through"
     with test_tabs {
   set_time_limit(120s)
-  shift = each(Shift.day(each(1..=12)), Shift.night(each(1..=10)))
+  shift = each(Shift.day(each(1..=12)), Shift.night(each(each(1..=10), 999_999_999)))
   screen = each(Screen.laptop, Screen.phone)
   tab = open_shift(shift, screen)
   (drawing, puzzle) = (read_drawing(tab), shift.floor().puzzle)
