@@ -1,3 +1,4 @@
+import json
 import random
 import test_tabs { BrowserTab, css }
 import ./playing { open_muted, orders, play }
@@ -89,4 +90,28 @@ test "two tabs that play on two floors agree with a plain tally" {
       expect stars(tabs[i]) == earned.map(spent => "★".repeat(3 - spent) + "☆".repeat(spent))
     }
   }
+}
+
+fn open_with_floors_finished() -> BrowserTab {
+  var save = Progress()
+  for shift in day_shifts() {
+    posting = Posting(shift)
+    for order in posting.floor.puzzle.orders { save.play(posting, :send(order.sample)) }
+  }
+
+  tab = open_muted("/")
+  tab.store(:local, "meddling-tubes", json.encode(save))
+  tab.reload()
+  tab
+}
+
+test "a night that's half done is still there after a reload, and is next in the directory" {
+  set_time_limit(120s)
+  tab = open_with_floors_finished()
+  play(tab, "block")
+  tab.reload()
+  expect orders(tab) == ["Miss Pym has CLUCK, from BLOCK", "Mr. Okoro wants WED"]
+  tab.visit("/?floor=3")
+  tab.click("Directory")
+  expect tab.texts(css("a.night small")) == ["Endless new mazes. Next is Night 1."]
 }
