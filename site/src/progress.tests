@@ -115,3 +115,43 @@ test "a night that's half done is still there after a reload, and is next in the
   tab.click("Directory")
   expect tab.texts(css("a.night small")) == ["Endless new mazes. Next is Night 1."]
 }
+
+fn is_finished(tab: BrowserTab) -> Bool { tab.count(css(".finished")) == 1 }
+
+// A hint, a miss or a delivery, on the shift that the tab is showing.
+fn make_any_move(tab: BrowserTab, edit rng: random.Rng) {
+  name = tab.title().cut_text(" · ").0
+  shift = (day_shifts() + List.filled_by(9, i => Shift.night(i + 1))).first_where(
+    shift => shift.name() == name
+  ) else panic("the test went past night 9")
+  hints = ".orders li:first-child button:not(:disabled)"
+  match rng.below(4) {
+    0 => if tab.count(css(hints)) == 1 { tab.click(css(hints)) }
+    1 => play(tab, "tube")
+    else => {
+      open = tab.texts(css(".orders .request")).find_where(order => order.contains(" wants "))
+      play(tab, shift.floor().puzzle.orders[open else 0].sample)
+    }
+  }
+}
+
+test "the page opens on an unfinished puzzle, and goes on opening there until that's finished" {
+  set_time_limit(120s)
+  (tab, seed) = each((open_muted("/"), 1), (open_with_floors_finished(), each(2..=5)))
+  var rng = random.new(seed)
+  for _ in 0..8 {
+    // Links and the lift let a player begin the nights in any order.
+    if rng.chance(0.4) {
+      tab.visit("/?night={rng.between(1, 4)}")
+      make_any_move(tab, edit rng)
+    }
+
+    tab.visit("/")
+    opened = tab.title()
+    expect not is_finished(tab)
+    make_any_move(tab, edit rng)
+    has_finished = is_finished(tab)
+    tab.reload()
+    expect (tab.title() != opened) == has_finished
+  }
+}
