@@ -21,7 +21,7 @@ pub view Directory(on.close) {
     }
   }
 
-  night = progress.first_untried_night()
+  night = progress.next_night()
 
   <Sheet title="Directory" on.close={on.close()}>
     <ul>

@@ -9,7 +9,7 @@ import ./rules/logbook { Logbook }
 import ./sound { Noise }
 
 // This is settled once, so that finishing a floor doesn't whisk the player off it.
-var opening_shift = progress.first_unfinished()
+var opening_shift = progress.opening_shift()
 
 pub live shift = Shift.from_query(router.query("floor"), router.query("night")) else @opening_shift
 live posting = Posting(@shift)

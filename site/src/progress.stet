@@ -17,15 +17,8 @@ pub fn record(posting: Posting, move: Move) {
 
 pub fn erase() { @saved.set(Progress()) }
 
-// A night takes a while to generate, so this looks only at whether anything was sent on it.
-pub fn first_untried_night() -> Shift {
-  var shift = Shift.night(1)
-  while not logbook_for(shift).sent.is_empty() { shift = shift.next() else break }
-  shift
-}
+pub fn next_night() -> Shift { @saved.value.next_night() }
 
-pub fn first_unfinished() -> Shift {
-  day_shifts()
-      .first_where(shift => logbook_for(shift).first_open_desk(shift.floor().puzzle) is not none)
-    else first_untried_night()
+pub fn opening_shift() -> Shift {
+  day_shifts().first_where(shift => not @saved.value.is_finished(shift)) else next_night()
 }

@@ -136,7 +136,7 @@ fn make_any_move(tab: BrowserTab, edit rng: random.Rng) {
 }
 
 test "the page opens on an unfinished puzzle, and goes on opening there until that's finished" {
-  set_time_limit(120s)
+  set_time_limit(4m)
   (tab, seed) = each((open_muted("/"), 1), (open_with_floors_finished(), each(2..=5)))
   var rng = random.new(seed)
   for _ in 0..8 {

@@ -22,6 +22,24 @@ pub fn Progress.logbook_for(self, shift: Shift) -> Logbook {
   @logbooks.get(shift.name()) else Logbook()
 }
 
+pub fn Progress.is_finished(self, shift: Shift) -> Bool {
+  @logbook_for(shift).first_open_desk(shift.floor().puzzle) is none
+}
+
+// Of the nights before the first fresh one, the player goes on with the one that they began last,
+// unless it's finished. Only that one is looked at, since a night takes a while to generate.
+pub fn Progress.next_night(self) -> Shift {
+  var begun = Map<Text, Shift>(), fresh = Shift.night(1)
+  while @logbooks.has(fresh.name()) {
+    begun[fresh.name()] = fresh
+    fresh = fresh.next() else break
+  }
+
+  // The logbooks are in the order that they were begun.
+  latest = @logbooks.keys().filter_map(name => begun.get(name)).last() else return fresh
+  if @is_finished(latest) { fresh } else { latest }
+}
+
 pub fn Progress.play(edit self, posting: Posting, move: Move) {
   spec puzzle = posting.floor.puzzle
   spec was = old @logbook_for(posting.shift)
