@@ -1,5 +1,5 @@
 import test_tabs { css, open_tab }
-import ./playing { launch }
+import ./playing { launch, open_on, play }
 
 with test_tabs
 
@@ -32,6 +32,26 @@ test "on a phone, the tubes run downward and fit, with the field in reach" {
   (board, sender) = (tab.bounding_box(css(".board")), tab.bounding_box(css(".sender")))
   expect board.y >= 0.0 and board.y + board.height <= sender.y
   expect not tab.is_focused(css("#word"))
+}
+
+test "on a phone, the word is whole as it leaves the inlet" {
+  tab = open_on(:phone, "/?floor=12")
+  launch(tab, "chips")
+  expect tab.bounding_box(css(".letters")).y >= tab.bounding_box(css(".board > svg")).y
+}
+
+test "on a small phone, the field doesn't cover the desks" {
+  tab = open_on(:small_phone, "/?floor=12")
+  play(tab, "rots")
+  launch(tab, "chips")
+  room = tab.bounding_boxes(css(".wall"))[0]
+  expect room.y + room.height <= tab.bounding_box(css(".sender")).y
+}
+
+test "on a phone that's on its side, the top desk is on the screen during a flight" {
+  tab = open_on(:phone_on_its_side, "/?floor=12")
+  launch(tab, "chips")
+  expect tab.bounding_boxes(css(".wall"))[0].y >= 0.0
 }
 
 test "on a laptop, the busiest floor needs no scrolling" {

@@ -10,6 +10,27 @@ pub fn open_muted(address: Str) -> BrowserTab {
   tab
 }
 
+// A size is what's left once the browser has drawn its own bars.
+pub table Device | width: Int | height: Int | is_touched: Bool {
+  small_phone | 320 | 568 | true
+  phone | 360 | 740 | true
+  phone_on_its_side | 740 | 280 | true
+  tablet | 768 | 1024 | true
+  tablet_on_its_side | 1024 | 768 | true
+  narrow_window | 720 | 800 | false
+  laptop | 1280 | 720 | false
+  low_laptop | 1366 | 650 | false
+}
+
+pub fn open_on(device: Device, address: Str) -> BrowserTab {
+  tab = open_blank_tab()
+  if device.is_touched { tab.add_touch_screen() }
+  tab.resize(device.width, device.height)
+  tab.store(:local, "meddling-tubes-muted", "true")
+  tab.visit(address)
+  tab
+}
+
 pub fn launch(tab: BrowserTab, word: Str) {
   tab.type(field, word)
   tab.press("enter")
