@@ -1,5 +1,6 @@
-import test_tabs { css, open_tab }
-import ./playing { launch, open_on, play }
+import test_tabs { BoundingBox, BrowserTab, css, open_tab, wait }
+import ./building/shift { day_shifts }
+import ./playing { Device, launch, open_on, play }
 
 with test_tabs
 
@@ -52,6 +53,43 @@ test "on a phone that's on its side, the top desk is on the screen during a flig
   tab = open_on(:phone_on_its_side, "/?floor=12")
   launch(tab, "chips")
   expect tab.bounding_boxes(css(".wall"))[0].y >= 0.0
+}
+
+fn is_within(inner: BoundingBox, outer: BoundingBox) -> Bool {
+  outer.x <= inner.x <= outer.x + outer.width - inner.width
+    and outer.y <= inner.y <= outer.y + outer.height - inner.height
+}
+
+fn expect_in_view(tab: BrowserTab, device: Device, selector: Str) {
+  window = BoundingBox { x: 0.0, y: 0.0, width: F64(device.width), height: F64(device.height) }
+  (picture, sender) = (tab.bounding_box(css(".board > svg")), tab.bounding_box(css(".sender")))
+  for part in tab.bounding_boxes(css(selector)) {
+    expect is_within(part, window) and is_within(part, picture) and not part.overlaps(sender)
+  }
+}
+
+test "on every device and floor, the whole maze and the word are in view during a flight" {
+  set_time_limit(4m)
+  device = each(Device.all)
+  tab = open_on(device, "/?floor=1")
+  tab.set_frame_rate(5)
+
+  // A full row of words to send again makes the field as tall as it gets.
+  logbook = `{"sent":["frozen","valley","closer","clever","struck","bright","health"]}`
+  logbooks = day_shifts().map(shift => "\"{shift.name()}\":{logbook}").join(",")
+  tab.store(:local, "meddling-tubes", `{"logbooks":{` + logbooks + "}}")
+
+  for shift in day_shifts() {
+    if shift != :day(1) { tab.click("Up a floor") }
+    launch(tab, shift.floor().puzzle.orders[0].sample)
+    expect_in_view(tab, device, ".inlet, .casing, .enamel, .wall, .tile")
+  }
+
+  // The busiest floor's flight is followed to its end. Only a clipped letter may fly out of view.
+  while tab.count(css(".letters")) > 0 {
+    expect_in_view(tab, device, ".wall, .tile:not(.meddled)")
+    wait(400ms)
+  }
 }
 
 test "on a laptop, the busiest floor needs no scrolling" {
