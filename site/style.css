@@ -37,8 +37,16 @@ body, .office { background: var(--wood) }
 
 .stage.at-night { background-color: #171d38 }
 
-/* The picture takes whatever height the rest of the page leaves. */
-.board { position: relative; flex: 1; min-height: 340px; margin: 0 10px 6px; outline: none }
+/* The picture takes whatever height the rest of the page leaves, but never more than the window's. */
+.board {
+  position: relative;
+  flex: 1;
+  min-height: min(340px, 100dvh - 6px);
+  max-height: calc(100dvh - 6px);
+  margin: 0 10px 6px;
+  outline: none;
+}
+
 .board > svg { position: absolute; width: 100%; height: 100%; overflow: visible; user-select: none }
 
 .counter {
@@ -100,13 +108,14 @@ body, .office { background: var(--wood) }
 
 /* A phone gets the tall picture, and the field stays in reach while the page scrolls. */
 @media (max-width: 900px) and (orientation: portrait) {
-  .board { min-height: 0; margin: 0 2px 6px; scroll-margin-bottom: 7rem }
+  /* This is room for the field, with its label on two lines and a row of words to send again. */
+  .board { --field-height: 9rem; min-height: 0; margin: 0 2px 6px; scroll-margin-bottom: var(--field-height) }
 
   /* A short maze fits on the first screen, and a long one fits once the masthead has scrolled off. */
   .board > svg {
     position: static;
     display: block;
-    height: min(var(--picture-height) * 0.07dvh, 100dvh - 8rem);
+    height: min(var(--picture-height) * 0.07dvh, 100dvh - var(--field-height) - 6px);
     overflow: hidden;
   }
 

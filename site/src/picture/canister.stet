@@ -9,6 +9,7 @@ import ./tiles { Tile, at_rest, changing, eased, scattering }
 // The letters ride this far above the canister, which clears the top of a machine.
 const hover = 68.0
 const half_longest_word = 102.0
+const half_word_height = 22.0
 
 // This is drawn behind the machines, so that it vanishes into one and comes out the other side.
 pub view Canister(beat: Beat, share: F64, layout: Layout) {
@@ -36,13 +37,14 @@ pub view Letters(floor: Floor, beat: Beat, share: F64, layout: Layout) {
       layout.point(floor.plan.sites[stop.machine].cell)
   }
 
-  // A long word is nudged in from the edge of the picture.
+  // The word is nudged in from the sides of the picture, and down from its top.
   nudge =
     point.x.clamp(half_longest_word, layout.far_corner(floor.plan).x - half_longest_word) - point.x
+  lift = min(hover, point.y - half_word_height)
 
   <g transform={point.translation()}>
     if beat is :burst(_) { <Blast share={share}/> }
-    <g class="letters" transform="translate({nudge} {-hover})">
+    <g class="letters" transform="translate({nudge} {-lift})">
       for i, tile in tiles_for(floor, beat, share) key i {
         <g
           class="tile"
