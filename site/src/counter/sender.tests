@@ -1,5 +1,5 @@
 import test_tabs { css }
-import ../playing { field, launch, open_muted, open_on, play, slip }
+import ../playing { Device, field, launch, open_muted, open_on, play, slip }
 
 test "the form sends the shortest, the longest and unusual words, in any letters" with test_tabs {
   (typed, sent) = each(("I", "I"), ("dRaWeR", "DRAWER"), ("  ADZE\t", "ADZE"))
@@ -21,4 +21,20 @@ test "in a narrow window, the next word can be typed straight away" with test_ta
   tab = open_on(:narrow_window, "/")
   launch(tab, "rats")
   expect tab.is_focused(field)
+}
+
+// On a touch screen, a field with the focus brings up a keyboard over the tubes.
+test "the field has the focus by itself just where there's no touch keyboard" with test_tabs {
+  device = each(Device.all)
+  tab = open_on(device, "/")
+  expect tab.is_focused(field) != device.is_touched
+
+  for (width, height) in [(device.height, device.width), (device.width, device.height)] {
+    tab.resize(width, height)
+    expect tab.is_focused(field) != device.is_touched
+    tab.click("Up a floor")
+    expect tab.is_focused(field) != device.is_touched
+    launch(tab, "rats")
+    expect tab.is_focused(field) != device.is_touched
+  }
 }
