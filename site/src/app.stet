@@ -32,11 +32,12 @@ task follow_window {
   }
 }
 
+// On a touch screen, a field with the focus brings up a keyboard, which hides the tubes.
+var has_touch_keyboard = Window.matches_media("(pointer: coarse)")
+
 fn send(word: Word) {
   game.send(word)
-
-  // On a phone, moving the focus puts away the keyboard, which would hide the tubes.
-  if @layout == :tall { Window.focus("board") }
+  if @has_touch_keyboard { Window.focus("board") }
   Window.scroll_into_view("board")
 }
 
@@ -51,7 +52,7 @@ view Page() {
         <Description/>
       </div>
       <div class="counter">
-        <Orders/><Sender wants_focus={@layout == :wide} on.send={send(value)}/><Slip/>
+        <Orders/><Sender wants_focus={not @has_touch_keyboard} on.send={send(value)}/><Slip/>
       </div>
     </main>
     <dialog.ConfirmDialog/>

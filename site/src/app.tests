@@ -22,8 +22,7 @@ test "every sign on the busiest floor says what its machine does" {
 }
 
 test "on a phone, the tubes run downward and fit, with the field in reach" {
-  tab = open_tab("/?floor=12")
-  tab.resize(360, 740)
+  tab = open_on(:phone, "/?floor=12")
   expect tab.attribute(css(".board > svg"), "viewBox") == "0 0 674 1232"
   expect not tab.overflows_horizontally(css("html"))
   field = tab.bounding_box(css("#word"))
