@@ -1,3 +1,4 @@
+import crc
 import ../rules/maze { Machine, Place }
 import ../rules/spelling { Change }
 import ../wording
@@ -65,4 +66,11 @@ test "a night keeps its machines and its orders, and is never just its floor by 
   floor = night_floor(number)
   expect pin(number, floor) == line
   expect floor.puzzle.maze != floor_refitted_on(number).puzzle.maze
+}
+
+// A change to one word can change many nights and miss all the pinned ones, so the pins' warning
+// goes for this too.
+test "the words that the nights are made from haven't changed" {
+  words = all_words().map(word => "{word} {is_everyday(word)}").join("\n")
+  expect crc.crc32(0, words) == 855_016_827
 }
