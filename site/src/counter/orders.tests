@@ -1,4 +1,4 @@
-import test_tabs { BrowserTab, css, open_tab }
+import test_tabs { BrowserTab, css, open_tab, wait }
 import ../playing { launch, open_muted, play, verdict }
 
 with test_tabs
@@ -13,6 +13,7 @@ test "hints show more and more of an answer, and then run out" {
   for expected in ["Try T _ _ _ _", "Try TRA _ _", "Try TRAIN"] {
     tab.click("Hint for Miss Pym")
     expect hints(tab) == [expected]
+    wait(1s)
   }
 
   expect tab.is_disabled("Hint for Miss Pym") and not tab.is_disabled("Hint for Mr. Okoro")
@@ -27,6 +28,38 @@ test "a hint costs its own order a star, even after a reload, and a miss costs n
   play(tab, "brain")
   expect stars(tab) == ["★★☆", "★★★"]
   expect hints(tab).is_empty()
+}
+
+test "a double click on Hint costs one star" {
+  tab = open_muted("/?floor=1")
+  tab.double_click("Hint for Miss Pym")
+  expect hints(tab) == ["Try T _ _ _ _"]
+  tab.reload()
+  expect hints(tab) == ["Try T _ _ _ _"]
+  play(tab, "train")
+  expect stars(tab) == ["★★☆"]
+}
+
+test "Enter takes one hint, however long it's held" {
+  tab = open_muted("/?floor=1")
+  tab.focus("Hint for Miss Pym")
+  tab.key_down("enter")
+  for _ in 0..4 {
+    wait(600ms)
+    tab.key_repeat("enter")
+  }
+
+  tab.key_up("enter")
+  expect hints(tab) == ["Try T _ _ _ _"]
+}
+
+test "one order's hint doesn't hold up another's" {
+  tab = open_muted("/?floor=1")
+  tab.click("Hint for Miss Pym")
+  wait(100ms)
+  tab.click("Hint for Mr. Okoro")
+  expect hints(tab) == ["Try T _ _ _ _", "Try R _ _ _"]
+  expect tab.count(css(`.hinted[d$="L960.0 400.0"]`)) == 1
 }
 
 test "a hint marks the way to its desk until the order is filled" {
