@@ -1,5 +1,8 @@
+import json
+import random
 import test_tabs { BrowserTab, css, open_tab, wait }
-import ../playing { launch, open_muted, play, verdict }
+import ../playing { Device, launch, open_muted, open_on, play, verdict }
+import ../saved_game { Progress }
 
 with test_tabs
 
@@ -60,6 +63,57 @@ test "one order's hint doesn't hold up another's" {
   tab.click("Hint for Mr. Okoro")
   expect hints(tab) == ["Try T _ _ _ _", "Try R _ _ _"]
   expect tab.count(css(`.hinted[d$="L960.0 400.0"]`)) == 1
+}
+
+type Press = click | tap | enter | space
+
+fn press(tab: BrowserTab, how: Press, target: Str) {
+  match how {
+    :click => tab.click(target)
+    :tap => tab.tap(target)
+    :enter | :space => tab.press_in(target, how.name)
+  }
+}
+
+// What the save has charged to each of the first two orders on this floor.
+fn hints_charged(tab: BrowserTab, floor: Int) -> List<Int> {
+  saved = json.decode<Progress>(tab.stored(:local, "meddling-tubes") else "\{}")
+  [0, 1].map(desk => saved.logbook_for(:day(floor)).hints(desk))
+}
+
+test "a press takes a hint just when its order has had none for half a second" {
+  set_time_limit(120s)
+  var rng = random.new(each(1..=12))
+  tab = open_muted("/?floor=1")
+  names = [["Miss Pym", "Mr. Okoro"], ["Mrs. Rao", "Mr. Grubb"]]
+  var floor = 0, now = 0ms, taken_at: List<List<List<Duration>>> = [[[], []], [[], []]]
+  for _ in 0..24 {
+    if rng.chance(0.2) {
+      tab.click(["Up a floor", "Down a floor"][floor])
+      floor = 1 - floor
+    }
+
+    (desk, gap) = (rng.below(2), [0ms, 1ms, 125ms, 249ms, 250ms][rng.below(5)])
+    wait(gap)
+    now += gap
+    edit times = taken_at[floor][desk]
+    if times.size == 3 { continue }
+    press(tab, Press.all[rng.below(Press.all.size)], "Hint for {names[floor][desk]}")
+    if times.all(time => now - time >= 500ms) { times.push(now) }
+    expect hints_charged(tab, floor + 1) == taken_at[floor].map(taken => taken.size)
+  }
+}
+
+test "on every device, two presses at one spot cost one star, though the first moves the list" {
+  set_time_limit(120s)
+  device = each(Device.all)
+  tab = open_on(device, "/?floor=12")
+  for desk, name in ["Mr. Okoro", "Mrs. Rao", "Mr. Grubb", "Ms. Voss"] {
+    tab.double_click("Hint for {name}")
+    expect hints(tab).size == desk + 1
+  }
+
+  expect hints(tab) == ["Try C _ _ _ _", "Try W _ _ _ _", "Try B _ _ _", "Try R _ _ _"]
 }
 
 test "a hint marks the way to its desk until the order is filled" {
