@@ -88,6 +88,9 @@ body, .office { background: var(--wood) }
 
 .brass:hover { filter: brightness(1.08) }
 
+/* One Hint's tip lies over the next order's buttons, and mustn't take a press that's meant for them. */
+.tip { pointer-events: none }
+
 @media (max-width: 1000px) {
   .counter { grid-template-columns: 1fr 1fr }
   .counter > .slip { grid-column: 1 / -1 }

@@ -56,6 +56,6 @@ view Page() {
       </div>
     </main>
     <dialog.ConfirmDialog/>
-    <tooltips.Tooltips/>
+    <tooltips.Tooltips popup_class="tip"/>
   </div>
 }

@@ -3,6 +3,7 @@ import router
 import ./building/clerks { Clerk, clerk_at }
 import ./building/shift { Posting, Shift }
 import ./flight { Flight }
+import ./hint_pace { HintPace }
 import ./progress
 import ./rules/dictionary { Word }
 import ./rules/logbook { Logbook }
@@ -49,11 +50,19 @@ pub live has_just_finished =
 
 pub fn clerk(desk: Size) -> Clerk { clerk_at(@shift.number(), desk) }
 
-pub fn take_hint(desk: Size) { progress.record(@posting, :hint(desk)) }
+var hint_pace = HintPace()
+
+// This goes by the press's own time stamp, since a busy page can hear a double click's halves far
+// apart.
+pub fn press_hint(desk: Size, time_stamp: F64) {
+  at = time_stamp.round().to_int() else panic("a press has no time")
+  if @hint_pace.press(@shift, desk, at) { progress.record(@posting, :hint(desk)) }
+}
 
 pub fn start_over() {
   progress.erase()
   @latest = none
+  @hint_pace = HintPace()
   @opening_shift = :day(1)
   router.push(@opening_shift.address())
 }

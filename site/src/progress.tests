@@ -1,6 +1,6 @@
 import json
 import random
-import test_tabs { BrowserTab, css }
+import test_tabs { BrowserTab, css, wait }
 import ./playing { open_muted, orders, play }
 
 with test_tabs
@@ -77,6 +77,7 @@ test "two tabs that play on two floors agree with a plain tally" {
       :hint => if not is_filled[floor][desk] and hints[floor][desk] < 3 {
         tab.click(css(".orders li:nth-child({desk + 1}) button"))
         hints[floor][desk] += 1
+        wait(500ms)
       }
       :change_floor => {
         floors[seat] = 1 - floor

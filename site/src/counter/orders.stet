@@ -45,7 +45,7 @@ view Hint(desk: Size, sample: Str) {
     aria-label="Hint for {game.clerk(desk).title}"
     data-tip="Each hint costs one of this order’s {most_stars} stars."
     disabled={game.is_flying or taken == most_stars}
-    on.click={game.take_hint(desk)}
+    on.click={game.press_hint(desk, event.time_stamp)}
   >
     "Hint"
   </button>

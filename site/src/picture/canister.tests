@@ -141,7 +141,11 @@ test "the last hint gives a word that fills its order, by the tubes that it mark
   tab = open_shift(shift, :laptop)
   (drawing, maze) = (read_drawing(tab), shift.floor().puzzle.maze)
   for row in children(tab, ".orders ul", "li") {
-    for _ in 0..3 { tab.click(css("{row} button")) }
+    for _ in 0..3 {
+      tab.click(css("{row} button"))
+      wait(500ms)
+    }
+
     word = Word.of(only(tab.texts(css("{row} .hint b"))).lower_ascii()) else panic("not a word")
     expect lines_marked(tab, ".hinted") == tubes_in(traced(drawing, maze, maze.send(word)))
     play(tab, word)
