@@ -51,7 +51,7 @@ body, .office { background: var(--wood) }
 
 .counter {
   display: grid;
-  grid-template-columns: minmax(0, 25rem) minmax(0, 26rem) minmax(0, 30rem);
+  grid-template-columns: minmax(0, 29rem) minmax(0, 23rem) minmax(0, 30rem);
   gap: 14px;
   justify-content: center;
   min-height: 188px;

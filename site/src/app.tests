@@ -91,6 +91,21 @@ test "on every device and floor, the whole maze and the word are in view during 
   }
 }
 
+test "on every device, a flight is in view with a hint and a Route on every order" {
+  set_time_limit(120s)
+  device = each(Device.all)
+  tab = open_on(device, "/?floor=12")
+  tab.set_frame_rate(2)
+  tab.store(:local, "meddling-tubes", `{"logbooks":{"Floor 12":{"hinted_desks":[0,1,2,3]}}}`)
+  tab.click("Route for Mrs. Rao")
+  expect not tab.overflows_horizontally(css("html"))
+  launch(tab, "chips")
+  while tab.count(css(".letters")) > 0 {
+    expect_in_view(tab, device, ".inlet, .wall")
+    wait(2s)
+  }
+}
+
 test "on a laptop, the busiest floor needs no scrolling" {
   tab = open_tab("/?floor=12")
   (width, height) = each((1280, 720), (1366, 650))

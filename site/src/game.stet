@@ -59,6 +59,19 @@ pub fn press_hint(desk: Size, time_stamp: F64) {
   if @hint_pace.press(@shift, desk, at) { progress.record(@posting, :hint(desk)) }
 }
 
+// Choosing a route isn't a move, and isn't saved.
+var chosen_route: Size? = none
+pub live marked_desk = @logbook.marked_desk(@floor.puzzle, @chosen_route)
+
+pub fn choose_route(desk: Size) { @chosen_route = desk }
+
+// A new hint marks its own route, even if it was taken in another tab.
+task forget_route_on_hint_or_leaving {
+  restart on @logbook.total_hints(), @shift
+
+  @chosen_route = none
+}
+
 pub fn start_over() {
   progress.erase()
   @latest = none

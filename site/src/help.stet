@@ -30,6 +30,7 @@ pub view Help(on.close) {
       <li>
         "Any word that delivers the order counts. An order is worth {most_stars} stars, less one for each hint. Misses are free."
       </li>
+      <li>"A hint also marks its order’s route on the tubes. Route marks it again, for free."</li>
     </ul>
     <div class="stations">
       for i, (change, word) in examples key i { <Example change={change} word={word}/> }

@@ -11,15 +11,15 @@ pub fn open_muted(address: Str) -> BrowserTab {
 }
 
 // A size is what's left once the browser has drawn its own bars.
-pub table Device | width: Int | height: Int | is_touched: Bool {
-  small_phone | 320 | 568 | true
-  phone | 360 | 740 | true
-  phone_on_its_side | 740 | 280 | true
-  tablet | 768 | 1024 | true
-  tablet_on_its_side | 1024 | 768 | true
-  narrow_window | 720 | 800 | false
-  laptop | 1280 | 720 | false
-  low_laptop | 1366 | 650 | false
+pub table Device     | width: Int | height: Int | is_touched: Bool {
+  small_phone        | 320        | 568         | true
+  phone              | 360        | 740         | true
+  phone_on_its_side  | 740        | 280         | true
+  tablet             | 768        | 1024        | true
+  tablet_on_its_side | 1024       | 768         | true
+  narrow_window      | 720        | 800         | false
+  laptop             | 1280       | 720         | false
+  low_laptop         | 1366       | 650         | false
 }
 
 pub fn open_on(device: Device, address: Str) -> BrowserTab {

@@ -75,7 +75,7 @@ test "two tabs that play on two floors agree with a plain tally" {
       }
       :miss => play(tab, "tube")
       :hint => if not is_filled[floor][desk] and hints[floor][desk] < 3 {
-        tab.click(css(".orders li:nth-child({desk + 1}) button"))
+        tab.click(css(".orders li:nth-child({desk + 1}) button", text: "Hint"))
         hints[floor][desk] += 1
         wait(500ms)
       }
@@ -125,7 +125,7 @@ fn make_any_move(tab: BrowserTab, edit rng: random.Rng) {
   shift = (day_shifts() + List.filled_by(9, i => Shift.night(i + 1))).first_where(
     shift => shift.name() == name
   ) else panic("the test went past night 9")
-  hints = ".orders li:first-child button:not(:disabled)"
+  hints = ".orders li:first-child button:last-child:not(:disabled)"
   match rng.below(4) {
     0 => if tab.count(css(hints)) == 1 { tab.click(css(hints)) }
     1 => play(tab, "tube")

@@ -142,7 +142,7 @@ test "the last hint gives a word that fills its order, by the tubes that it mark
   (drawing, maze) = (read_drawing(tab), shift.floor().puzzle.maze)
   for row in children(tab, ".orders ul", "li") {
     for _ in 0..3 {
-      tab.click(css("{row} button"))
+      tab.click(css("{row} button", text: "Hint"))
       wait(500ms)
     }
 

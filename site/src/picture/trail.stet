@@ -8,7 +8,7 @@ import ./layout { Layout, machine_height }
 // A hint also marks the way to its desk.
 pub view HintedRoute(layout: Layout) {
   (plan, puzzle) = (game.floor.plan, game.floor.puzzle)
-  desk = game.logbook.last_hinted_desk(puzzle) else return
+  desk = game.marked_desk else return
   stops = puzzle.maze.send(puzzle.orders[desk].sample).stops
   tubes = [plan.inlet] + stops.map(stop => plan.sites[stop.machine].tube_to(stop.next))
 

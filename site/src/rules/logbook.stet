@@ -52,9 +52,36 @@ pub fn Logbook.hints(self, desk: Size) -> Int {
   min(@hinted_desks.count(hinted => hinted == desk), most_stars)
 }
 
-// The order that the latest hint was for, leaving out any that have been filled since.
-pub fn Logbook.last_hinted_desk(self, puzzle: Puzzle) -> Size? {
-  @hinted_desks.last_where(desk => desk < puzzle.orders.size and not @is_filled(puzzle, desk))
+pub fn Logbook.total_hints(self) -> Size { @hinted_desks.size }
+
+// A hint pays for its order's route, which can then be seen until the order is filled.
+fn Logbook.has_route(self, puzzle: Puzzle, desk: Size) -> Bool {
+  desk < puzzle.orders.size and @hinted_desks.has(desk) and not @is_filled(puzzle, desk)
+}
+
+// The order whose route is marked, given the one that the player has chosen to see, if any.
+pub fn Logbook.marked_desk(self, puzzle: Puzzle, chosen: Size?) -> Size? {
+  // Whatever is chosen, a route that hasn't been paid for is never shown, and nor is a filled one.
+  claim if result is some(desk) {
+    desk < puzzle.orders.size and @hints(desk) > 0 and not @is_filled(puzzle, desk)
+  }
+
+  // Any route that has been paid for can be chosen, and one is marked while there is one.
+  claim every desk in 0..puzzle.orders.size {
+    if @hints(desk) > 0 and not @is_filled(puzzle, desk) {
+      result is not none and (chosen != desk or result == desk)
+    }
+  }
+
+  // Otherwise it's the open order that was hinted last.
+  claim every i, desk in @hinted_desks {
+    if result != chosen and desk < puzzle.orders.size and not @is_filled(puzzle, desk) {
+      any later in i..@hinted_desks.size { result == @hinted_desks[later] }
+    }
+  }
+
+  if chosen is some(desk) and @has_route(puzzle, desk) { return desk }
+  @hinted_desks.last_where(desk => @has_route(puzzle, desk))
 }
 
 // The first word that delivered this desk's order.
