@@ -1,6 +1,6 @@
 import test_tabs { BoundingBox, BrowserTab, css, open_tab, wait }
 import ./building/shift { day_shifts }
-import ./playing { Device, launch, open_on, play }
+import ./playing { Device, is_within, launch, open_on, play }
 
 with test_tabs
 
@@ -52,11 +52,6 @@ test "on a phone that's on its side, the top desk is on the screen during a flig
   tab = open_on(:phone_on_its_side, "/?floor=12")
   launch(tab, "chips")
   expect tab.bounding_boxes(css(".wall"))[0].y >= 0.0
-}
-
-fn is_within(inner: BoundingBox, outer: BoundingBox) -> Bool {
-  outer.x <= inner.x <= outer.x + outer.width - inner.width
-    and outer.y <= inner.y <= outer.y + outer.height - inner.height
 }
 
 fn expect_in_view(tab: BrowserTab, device: Device, selector: Str) {

@@ -1,4 +1,4 @@
-import test_tabs { BrowserTab, css, open_blank_tab }
+import test_tabs { BoundingBox, BrowserTab, css, open_blank_tab }
 
 pub const field = "Type a word that will arrive as a desk wants it"
 
@@ -23,12 +23,21 @@ pub table Device     | width: Int | height: Int | is_touched: Bool {
 }
 
 pub fn open_on(device: Device, address: Str) -> BrowserTab {
+  open_sized(device.width, device.height, device.is_touched, address)
+}
+
+pub fn open_sized(width: Int, height: Int, is_touched: Bool, address: Str) -> BrowserTab {
   tab = open_blank_tab()
-  if device.is_touched { tab.add_touch_screen() }
-  tab.resize(device.width, device.height)
+  if is_touched { tab.add_touch_screen() }
+  tab.resize(width, height)
   tab.store(:local, "meddling-tubes-muted", "true")
   tab.visit(address)
   tab
+}
+
+pub fn is_within(inner: BoundingBox, outer: BoundingBox) -> Bool {
+  outer.x <= inner.x <= outer.x + outer.width - inner.width
+    and outer.y <= inner.y <= outer.y + outer.height - inner.height
 }
 
 pub fn launch(tab: BrowserTab, word: Str) {
