@@ -1,6 +1,9 @@
 // What can be read on an upright phone without scrolling, wherever on the page it's written.
-import test_tabs { BoundingBox, BrowserTab, becomes_true, css, wait }
+import test_tabs { BoundingBox, BrowserTab, becomes_true, css, role, wait }
+import ./building/shift { Shift }
 import ./playing { is_within, launch, open_sized, verdict }
+import ./rules/dictionary { all_words }
+import ./rules/puzzle { Puzzle }
 
 with test_tabs
 
@@ -70,4 +73,76 @@ test "the delivery that finishes a floor leaves the desks in view, and the way o
   expect phone.can_read("Delivered! Old Finch got SNIP.")
   expect phone.tab.is_focused("Up to floor 11")
   expect is_within(phone.tab.bounding_box("Up to floor 11"), phone.window)
+}
+
+// These are the corners of the range of phones, and a common one inside it.
+const sizes = [(320, 568), (320, 800), (390, 568), (390, 800), (375, 667)]
+
+fn Phone.expect_wanted_words(self, puzzle: Puzzle) {
+  for order in puzzle.orders { expect @can_read(order.wanted.upper_ascii()) }
+  expect not @tab.overflows_horizontally(css("html"))
+}
+
+fn Phone.expect_verdict(self, desks: Int) {
+  // This leaves out a delivery's list of other answers, which may need a scroll.
+  told = verdict(@tab)
+  outcome = if told.starts_with("Delivered!") {
+    (clerk, rest) = told.cut_text(" got ")
+    "{clerk} got {(rest else "").cut('.').0}."
+  } else {
+    told
+  }
+
+  expect @can_read(outcome) and @desks_in_view() == desks
+
+  // A screen reader hears it from the slip, and doesn't come across it anywhere else.
+  expect @tab.count(role(:status), showing: outcome) == 1
+  expect @tab.count(css(".sender :not([aria-hidden=true], [aria-hidden=true] *)", text: outcome))
+    == 0
+}
+
+test "on every upright phone, each floor and night shows what's wanted, and then each verdict" {
+  set_time_limit(4m)
+  (width, height) = sizes[each(0..sizes.size)]
+  first = each(Shift.day(1), Shift.day(6), Shift.day(11))
+  phone = open_phone(width, height, "/{first.address()}")
+  tab = phone.tab
+  var shift = first
+  for _ in 0..5 {
+    puzzle = shift.floor().puzzle
+    phone.expect_wanted_words(puzzle)
+
+    // A word that bursts comes first, and the last delivery finishes the floor.
+    long_burst = all_words()
+      .first_where(word => puzzle.maze.send(word).ending is :burst(scraps) and scraps.size >= 5)
+    words =
+      [long_burst else panic("no long word bursts")] + puzzle.orders.map(order => order.sample)
+    for i, word in words {
+      launch(tab, word)
+
+      // A click scrolls to its button, as a player would, where the bare event leaves the page be.
+      if (i + shift.number()) % 2 == 0 {
+        tab.click("Skip ahead")
+      } else {
+        tab.fire_event("Skip ahead", "click")
+      }
+
+      wait(200ms)
+      phone.expect_verdict(puzzle.orders.size)
+    }
+
+    expect is_within(tab.bounding_box(css(".finished a")), phone.window)
+    tab.click(css(".finished a"))
+    shift = shift.next() else panic("there's no next shift")
+  }
+}
+
+// The last number is a station's width, in pixels.
+test "the signs on an upright phone are no smaller than they've been" {
+  (width, height, floor, least) =
+    each((320, 568, 1, 50.8), (320, 568, 12, 43.4), (375, 667, 12, 53.7), (390, 800, 12, 67.5))
+  phone = open_phone(width, height, "/?floor={floor}")
+  expect phone.tab.bounding_boxes(css(".casing"))[0].width >= least
+  phone.send_and_wait("house")
+  expect phone.tab.bounding_boxes(css(".casing"))[0].width >= least
 }
