@@ -114,6 +114,10 @@ body, .office { background: var(--wood) }
   /* This is room for the field, with its label on two lines and a row of words to send again. */
   .board { --field-height: 9rem; min-height: 0; margin: 0 2px 6px; scroll-margin-bottom: var(--field-height) }
 
+  /* This is the desks' end of the maze, to scroll to. A complaint makes the field taller. */
+  #desks { position: absolute; inset: 50% 0 0; scroll-margin-bottom: var(--field-height); pointer-events: none }
+  main:has(#word[aria-invalid="true"]) #desks { scroll-margin-bottom: calc(var(--field-height) + 3rem) }
+
   /* A short maze fits on the first screen, and a long one fits once the masthead has scrolled off. */
   .board > svg {
     position: static;

@@ -41,6 +41,14 @@ fn send(word: Word) {
   Window.scroll_into_view("board")
 }
 
+// The page may have moved during the flight, and it moves again if the floor has been finished.
+task show_desks_on_landing {
+  run while game.landed_trip is not none
+
+  await next_draw()
+  if @layout == :tall { Window.scroll_into_view("desks") }
+}
+
 view Page() {
   <div class="office light">
     <title>"{game.shift.name()} · The Meddling Message Tubes"</title>
@@ -48,7 +56,10 @@ view Page() {
     <main key={game.shift.name()}>
       <div class="stage" class.at-night={game.shift is :night(_)}>
         <Notice/>
-        <div class="board" id="board" tabindex="-1"><Board layout={@layout}/></div>
+        <div class="board" id="board" tabindex="-1">
+          <Board layout={@layout}/>
+          <div id="desks"></div>
+        </div>
         <Description/>
       </div>
       <div class="counter">

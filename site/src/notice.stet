@@ -9,7 +9,7 @@ const confetti_count = 40
 pub view Notice() {
   puzzle = game.floor.puzzle
 
-  <div class="notice">
+  <div class="notice" class.is-news={game.has_just_finished}>
     if game.is_finished {
       <p class="finished">
         <b>

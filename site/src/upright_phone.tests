@@ -2,7 +2,7 @@
 import test_tabs { BoundingBox, BrowserTab, becomes_true, css, role, wait }
 import ./building/shift { Shift }
 import ./playing { is_within, launch, open_sized, verdict }
-import ./rules/dictionary { all_words }
+import ./rules/dictionary { Word, all_words }
 import ./rules/puzzle { Puzzle }
 
 with test_tabs
@@ -75,6 +75,16 @@ test "the delivery that finishes a floor leaves the desks in view, and the way o
   expect is_within(phone.tab.bounding_box("Up to floor 11"), phone.window)
 }
 
+test "a complaint under the field doesn't push the verdict over the desks" {
+  phone = open_phone(320, 568, "/?floor=12")
+  phone.send_and_wait("house")
+  launch(phone.tab, "two words")
+  phone.tab.click("HOUSE")
+  wait(5s)
+  expect phone.can_read("Send one word, in letters from A to Z.")
+  phone.expect_verdict(4)
+}
+
 // These are the corners of the range of phones, and a common one inside it.
 const sizes = [(320, 568), (320, 800), (390, 568), (390, 800), (375, 667)]
 
@@ -101,6 +111,15 @@ fn Phone.expect_verdict(self, desks: Int) {
     == 0
 }
 
+fn burst_and_miss(puzzle: Puzzle) -> List<Word> {
+  burst = all_words()
+    .first_where(word => puzzle.maze.send(word).ending is :burst(scraps) and scraps.size >= 5)
+  miss = all_words().first_where(
+    word => puzzle.maze.send(word).ending is :arrived(_, _) and puzzle.filled_desk(word) is none
+  )
+  [burst else panic("no long word bursts"), miss else panic("no word misses")]
+}
+
 test "on every upright phone, each floor and night shows what's wanted, and then each verdict" {
   set_time_limit(4m)
   (width, height) = sizes[each(0..sizes.size)]
@@ -112,12 +131,8 @@ test "on every upright phone, each floor and night shows what's wanted, and then
     puzzle = shift.floor().puzzle
     phone.expect_wanted_words(puzzle)
 
-    // A word that bursts comes first, and the last delivery finishes the floor.
-    long_burst = all_words()
-      .first_where(word => puzzle.maze.send(word).ending is :burst(scraps) and scraps.size >= 5)
-    words =
-      [long_burst else panic("no long word bursts")] + puzzle.orders.map(order => order.sample)
-    for i, word in words {
+    // The last delivery finishes the floor.
+    for i, word in burst_and_miss(puzzle) + puzzle.orders.map(order => order.sample) {
       launch(tab, word)
 
       // A click scrolls to its button, as a player would, where the bare event leaves the page be.

@@ -26,3 +26,8 @@ input {
   input, .keys button { height: 46px }
   .recent { flex-wrap: nowrap; overflow-x: auto; white-space: nowrap }
 }
+
+/* Here a verdict can take two lines. It gets the label's place, so that the desks stay in view. */
+@media (max-width: 520px) and (orientation: portrait) {
+  .has-verdict label { position: absolute; clip-path: inset(50%); width: 1px; height: 1px; overflow: hidden }
+}

@@ -1,6 +1,7 @@
 // The form that a word is sent from.
 import ../game
 import ../rules/dictionary { Word }
+import ./ticker { Ticker }
 import ./typing { read_typed }
 
 const most_recent_words = 7
@@ -23,7 +24,8 @@ pub view Sender(wants_focus: Bool, on.send: Word) {
     }
   }
 
-  <section class="paper sender">
+  <section class="paper sender" class.has-verdict={game.landed_trip is not none}>
+    <Ticker/>
     <form on.submit={submit()}>
       <label for="word">"Type a word that will arrive as a desk wants it"</label>
       <div class="keys">

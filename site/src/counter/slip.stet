@@ -47,6 +47,14 @@ view Entry(stop: Stop) {
 }
 
 fn verdict(trip: Trip) -> Text {
+  if game.is_delivered and trip.ending is :arrived(desk, _) {
+    return "{outcome(trip)} {other_answers(desk, trip.word)}"
+  }
+
+  outcome(trip)
+}
+
+pub fn outcome(trip: Trip) -> Text {
   match trip.ending {
     :burst("") => "Pop! There wasn’t a letter left, so the canister burst."
     :burst(scraps) => "Pop! {scraps.upper_ascii()} isn’t a word here, so the canister burst."
@@ -55,7 +63,7 @@ fn verdict(trip: Trip) -> Text {
       if not game.is_delivered {
         "{name} got {word.upper_ascii()}, but asked for {wanted.upper_ascii()}."
       } else {
-        "Delivered! {name} got {word.upper_ascii()}. {other_answers(desk, trip.word)}"
+        "Delivered! {name} got {word.upper_ascii()}."
       }
     }
   }
