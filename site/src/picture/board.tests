@@ -43,8 +43,15 @@ test "the canister leaves from the inlet, and each machine lights up in its turn
   expect becomes_true(2s, () => tab.texts(css(".busy text")) == ["clip first"])
 }
 
-test "a station that's passed twice is labeled with what came out last" {
+test "a station that's passed twice is labeled with each pass, in order" {
   tab = open_muted("/?floor=6")
   play(tab, "share")
-  expect tab.texts(css(".label")) == ["ARE", "ERA"]
+  expect tab.texts(css(".label")) == ["HARE", "ARE", "ERA"]
+
+  launch(tab, "strip")
+  expect becomes_true(10s, () => tab.texts(css(".label")) == ["TRIP"])
+  tab.click("Skip ahead")
+  expect words_at(tab, 600, 96) == "clip first TRIP RIP"
+  [first, second, _] = tab.bounding_boxes(css(".label text")) else panic("a label is missing")
+  expect first.y + first.height <= second.y
 }

@@ -23,22 +23,23 @@ pub view Trail(layout: Layout) {
   }
 }
 
-// Each station is labeled with what last came out of it.
+// Each station is labeled with what came out of it. On a loop, each pass goes under the one before.
 pub view TrailLabels(layout: Layout) {
   for machine, site in game.floor.plan.sites key machine {
     if site.exits is not :onward(_) { continue }
-    stop = game.stops_passed.last_where(stop => stop.machine == machine) else continue
-    <g transform={layout.point(site.cell).translation()}><Label text={stop.text_out}/></g>
+    for pass, stop in game.stops_passed.filter(stop => stop.machine == machine) key pass {
+      <g transform={layout.point(site.cell).translation()}><Label text={stop.text_out} pass={pass}/></g>
+    }
   }
 }
 
-view Label(text: Str) {
+view Label(text: Str, pass: Size) {
   width = F64(max(text.size, 2)) * 14.0 + 22.0
 
   <g
     class="label"
     class.torn={not is_listed(text)}
-    transform="translate(0 {machine_height / 2.0 + 13.0}) rotate(-3)"
+    transform="translate(0 {machine_height / 2.0 + 13.0 + F64(pass) * 32.0}) rotate(-3)"
   >
     <rect x={-width / 2.0} y="-15" width={width} height="30" rx="3"/>
     <text y="7">{text.upper_ascii()}</text>
