@@ -5,7 +5,7 @@ import ./building/shift { Posting, Shift }
 import ./flight { Flight }
 import ./hint_pace { HintPace }
 import ./progress
-import ./rules/dictionary { Word }
+import ./rules/dictionary { Word, is_listed }
 import ./rules/logbook { Logbook }
 import ./sound { Noise }
 
@@ -34,6 +34,7 @@ pub live is_delivered =
 pub live stops_passed = @flight?.stops_passed() else []
 pub live tubes_ridden = @flight?.tubes_ridden() else []
 pub live busy_machine = @flight?.busy_machine()
+pub live burst_station = @stops_passed.last_where(stop => not is_listed(stop.text_out))?.machine
 
 live logbook_before = @dispatch?.logbook_before
 

@@ -4,7 +4,7 @@ import ./canister { Canister, Letters }
 import ./layout { Layout }
 import ./machines { MachinePicture }
 import ./room { Mood, Room }
-import ./trail { HintedRoute, Trail, TrailLabels }
+import ./trail { HintedRoute, Scorch, Trail, TrailLabels }
 import ./tubes { Inlet, Tubes }
 
 pub view Board(layout: Layout) {
@@ -20,6 +20,7 @@ pub view Board(layout: Layout) {
     <Tubes plan={plan} layout={layout}/>
     <Trail layout={layout}/>
     <HintedRoute layout={layout}/>
+    <Scorch layout={layout}/>
     if game.flight is some(flight) and flight.beat() is some(beat) {
       <Canister beat={beat} share={flight.share()} layout={layout}/>
     }

@@ -1,4 +1,4 @@
-import test_tabs { BrowserTab, becomes_true, css }
+import test_tabs { BrowserTab, becomes_true, css, wait }
 import ../playing { launch, open_muted, play }
 
 with test_tabs
@@ -54,4 +54,26 @@ test "a station that's passed twice is labeled with each pass, in order" {
   expect words_at(tab, 600, 96) == "clip first TRIP RIP"
   [first, second, _] = tab.bounding_boxes(css(".label text")) else panic("a label is missing")
   expect first.y + first.height <= second.y
+}
+
+test "the station that burst a canister stands out for just as long as its torn label stays" {
+  tab = open_muted("/?floor=6")
+  tab.set_frame_rate(10)
+  always(
+    () => tab.count(css(".scorch")) == tab.count(css(".torn")),
+    () => {
+      launch(tab, "house")
+      wait(20s)
+      expect tab.attribute(css(".scorch"), "transform") == "translate(600.0 96.0)"
+      expect words_at(tab, 600, 96) == "clip first OUSE"
+
+      launch(tab, "ball")
+      expect tab.count(css(".scorch")) == 0
+      wait(20s)
+
+      play(tab, "house")
+      tab.click("Up a floor")
+      expect tab.count(css(".scorch")) == 0
+    },
+  )
 }

@@ -121,6 +121,9 @@ test "the flight that's shown is the real trip, by every tube and to every burst
     sights = traced(drawing, maze, trip)
     expect watch(tab, trip.word) == sights
 
+    bursts = sights.filter_map(sight => if sight.scene is :bursting(spot) { spot } else { none })
+    expect marks(tab, ".scorch").map(mark => mark.spot) == bursts
+
     expect lines_marked(tab, ".trail") == tubes_in(sights)
     ridden.append(tubes_in(sights))
 

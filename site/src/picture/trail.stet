@@ -23,6 +23,17 @@ pub view Trail(layout: Layout) {
   }
 }
 
+// This flares out from behind the station that burst the canister, and so hides none of its sign.
+pub view Scorch(layout: Layout) {
+  station = game.burst_station else return
+
+  <path
+    class="scorch"
+    transform={layout.point(game.floor.plan.sites[station].cell).translation()}
+    d="M0-86 17-58 46-82 48-54 84-68 72-34 86-18 74 0 86 20 72 34 84 68 48 54 46 82 17 58 0 86-17 58-46 82-48 54-84 68-72 34-86 20-74 0-86-18-72-34-84-68-48-54-46-82-17-58Z"
+  />
+}
+
 // Each station is labeled with what came out of it. On a loop, each pass goes under the one before.
 pub view TrailLabels(layout: Layout) {
   for machine, site in game.floor.plan.sites key machine {
