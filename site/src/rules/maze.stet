@@ -59,10 +59,10 @@ pub spec fn obeys_machine(maze: Maze, stop: Stop) -> Bool {
 }
 
 // Each machine is handed just what the one before it put out, by the tube that that one chose.
-spec fn is_unbroken(word: Str, stops: [Stop]) -> Bool {
+spec fn is_unbroken(start: Place, word: Str, stops: [Stop]) -> Bool {
   every i in 0..stops.size {
     if i == 0 {
-      Place.machine(stops[0].machine) == entrance and stops[0].word_in == word
+      Place.machine(stops[0].machine) == start and stops[0].word_in == word
     } else {
       Place.machine(stops[i].machine) == stops[i - 1].next
         and stops[i].word_in == stops[i - 1].text_out
@@ -80,18 +80,31 @@ spec fn ends_rightly(last: Stop, ending: Ending) -> Bool {
 pub fn Maze.send(self, word: Word) -> Trip {
   claim terminates
   claim never panics
-  claim result.word == word and is_unbroken(word, result.stops)
+  claim result.word == word and is_unbroken(entrance, word, result.stops)
   claim every stop in result.stops { obeys_machine(self, stop) }
   claim result.stops.last() is some(last) and ends_rightly(last, result.ending)
   claim if result.ending is :arrived(desk, _) { desk < @desk_count }
 
-  var stops = List<Stop>(), machine: Size = 0, contents: Word = word
+  @send_from(0, word)
+}
+
+// The rest of the trip, for a canister that carries this word into this machine.
+pub fn Maze.send_from(self, start: Size, word: Word) -> Trip {
+  require start < @machines.size
+  claim terminates
+  claim never panics
+  claim result.word == word and is_unbroken(:machine(start), word, result.stops)
+  claim every stop in result.stops { obeys_machine(self, stop) }
+  claim result.stops.last() is some(last) and ends_rightly(last, result.ending)
+  claim if result.ending is :arrived(desk, _) { desk < @desk_count }
+
+  var stops = List<Stop>(), machine = start, contents: Word = word
   loop {
     invariant machine < @machines.size
-    invariant is_unbroken(word, stops) and every stop in stops { obeys_machine(self, stop) }
+    invariant is_unbroken(:machine(start), word, stops) and every stop in stops { obeys_machine(self, stop) }
     invariant match stops.last() {
       some(last) => last.next == :machine(machine) and last.text_out == contents
-      none => machine == 0 and contents == word
+      none => machine == start and contents == word
     }
 
     decreases (contents.char_list().size, @machines.size - machine)
