@@ -11,10 +11,12 @@
   --faded-ink: #6a5a45;
   --red-ink: #b3301f;
   --green-ink: #1d6b3c;
+  --graphite: #3a3d44;
   --wood: #2c1b11;
   --font-heading: Georgia, "Iowan Old Style", "Liberation Serif", serif;
   --font-sans: var(--font-heading);
   --font-typed: "Courier New", "Liberation Mono", monospace;
+  --font-pencil: "Segoe Print", "Chalkboard SE", "Comic Sans MS", casual, "Liberation Sans", sans-serif;
   --font-size: 16px;
   --radius: 6px;
 }
@@ -50,6 +52,7 @@ body, .office { background: var(--wood) }
 .board > svg { position: absolute; width: 100%; height: 100%; overflow: visible; user-select: none }
 
 .counter {
+  position: relative;
   display: grid;
   grid-template-columns: minmax(0, 29rem) minmax(0, 23rem) minmax(0, 30rem);
   gap: 14px;
@@ -59,6 +62,10 @@ body, .office { background: var(--wood) }
   border-top: 4px solid var(--brass-dark);
   background: linear-gradient(#4d2f1b, #382214);
 }
+
+/* A notepad lies on top of the slip, and so takes no room from the picture. */
+.counter > .notepad { position: absolute; inset: -8px; grid-area: 1 / 3 / 2 / 4; min-height: 180px }
+.counter > :focus-within { z-index: 1 }
 
 .paper {
   padding: 8px 16px;
@@ -94,6 +101,7 @@ body, .office { background: var(--wood) }
 @media (max-width: 1000px) {
   .counter { grid-template-columns: 1fr 1fr }
   .counter > .slip { grid-column: 1 / -1 }
+  .counter > .notepad { grid-area: 1 / 1 / 2 / 2 }
 }
 
 /* A window that's wide but low has more room for the counter at the side. */
@@ -107,6 +115,8 @@ body, .office { background: var(--wood) }
     border-top: 0;
     border-left: 4px solid var(--brass-dark);
   }
+
+  .counter > .notepad { grid-area: 3 / 1 / 4 / 2 }
 }
 
 /* A phone gets the tall picture, and the field stays in reach while the page scrolls. */
@@ -130,4 +140,8 @@ body, .office { background: var(--wood) }
   .counter > .paper { margin: 10px 10px 0 }
   .counter > .orders { order: 1 }
   .counter > .sender { position: sticky; bottom: 0; z-index: 2; order: 2; margin-inline: 0; border-radius: 0 }
+
+  /* An open notepad takes the field's place along the bottom, and the field waits just before it. */
+  .counter > .notepad { position: sticky; inset: auto 0 0; z-index: 2; order: 3; min-height: 0; margin-inline: 0; border-radius: 0 }
+  .counter:has(> .notepad) > .sender { position: static }
 }

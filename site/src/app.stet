@@ -1,11 +1,13 @@
 import widgets/dialog
 import widgets/tooltips
+import ./counter/notepad { Notepad }
 import ./counter/orders { Orders }
 import ./counter/sender { Sender }
 import ./counter/slip { Slip }
 import ./game
 import ./masthead { Masthead }
 import ./notice { Notice }
+import ./pencil
 import ./picture/board { Board }
 import ./picture/description { Description }
 import ./picture/layout { Layout }
@@ -16,8 +18,14 @@ import ./sound
 // A player's progress is never cleared without their say-so.
 claim before progress.erase() { dialog.confirm returned true }
 
-// Nothing else writes to the browser's storage, and each of the other two has a claim of its own.
-claim never uses Storage.set except [progress.record, progress.erase, sound.toggle_mute]
+// Nothing else writes to the browser's storage, and each of the others has a claim of its own.
+claim never uses Storage.set except [
+  progress.record,
+  progress.erase,
+  progress.write_note,
+  progress.erase_note,
+  sound.toggle_mute,
+]
 
 var layout = layout_for_window()
 
@@ -36,9 +44,21 @@ task follow_window {
 var has_touch_keyboard = Window.matches_media("(pointer: coarse)")
 
 fn send(word: Word) {
+  pencil.shut_notepad()
   game.send(word)
   if @has_touch_keyboard { Window.focus("board") }
   Window.scroll_into_view("board")
+}
+
+fn open_notepad(machine: Size) {
+  pencil.open_notepad(machine)
+  Window.focus(if @has_touch_keyboard { "notepad" } else { "note" })
+}
+
+fn close_notepad() {
+  machine = pencil.chosen_machine else return
+  pencil.shut_notepad()
+  Window.focus("machine-{machine}")
 }
 
 // The page may have moved during the flight, and it moves again if the floor has been finished.
@@ -50,20 +70,23 @@ task show_desks_on_landing {
 }
 
 view Page() {
-  <div class="office light">
+  <div class="office light" on.keydown.escape={close_notepad()}>
     <title>"{game.shift.name()} · The Meddling Message Tubes"</title>
     <Masthead/>
     <main key={game.shift.name()}>
       <div class="stage" class.at-night={game.shift is :night(_)}>
         <Notice/>
         <div class="board" id="board" tabindex="-1">
-          <Board layout={@layout}/>
+          <Board layout={@layout} on.choose={open_notepad(value)}/>
           <div id="desks"></div>
         </div>
         <Description/>
       </div>
       <div class="counter">
         <Orders/><Sender wants_focus={not @has_touch_keyboard} on.send={send(value)}/><Slip/>
+        if pencil.chosen_machine is some(machine) {
+          <Notepad key={machine} machine={machine} on.close={close_notepad()}/>
+        }
       </div>
     </main>
     <dialog.ConfirmDialog/>

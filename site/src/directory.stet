@@ -9,7 +9,7 @@ import ./sheet { Sheet }
 
 pub view Directory(on.close) {
   fn ask_to_start_over() {
-    detail = "This clears every delivery, hint and star."
+    detail = "This clears every delivery, hint and star, and erases all your notes."
     if await dialog.confirm(
       "Start over?",
       detail: detail,

@@ -56,3 +56,27 @@ pub fn orders(tab: BrowserTab) -> List<Text> { tab.texts(css(".orders .request")
 pub fn slip(tab: BrowserTab) -> Text { tab.texts(css(".slip li > *")).join(" | ") }
 
 pub fn verdict(tab: BrowserTab) -> Text { tab.texts(css(".slip [role=status]")).join("") }
+
+// Machines are numbered from 1, as they are for a screen reader.
+pub fn machine(number: Int) -> Text { css(".machine[aria-label^='Machine {number},']") }
+
+pub fn write(tab: BrowserTab, note: Str) {
+  tab.type("Word going in", note)
+  tab.press("enter")
+}
+
+pub fn write_on(tab: BrowserTab, number: Int, note: Str) {
+  tab.click(machine(number))
+  write(tab, note)
+}
+
+// The open notepad's notes, such as "HOPS ticked".
+pub fn notes(tab: BrowserTab) -> List<Text> {
+  words = tab.texts(css("#notes b"))
+  List.filled_by(words.size, i => {
+    mark = css("#notes li:nth-child({i + 1}) [role=img]")
+    if tab.count(mark) == 0 { copy words[i] } else { "{words[i]} {tab.name_of(mark)}" }
+  })
+}
+
+pub fn sentences(tab: BrowserTab) -> List<Text> { tab.texts(css("#notes .sentence")) }

@@ -1,10 +1,15 @@
-// Keeps the saved game in the browser.
+// Keeps the saved game and the notes in the browser.
 import storage
 import ./building/shift { Posting, Shift, day_shifts }
 import ./rules/logbook { Logbook }
+import ./rules/note { Note }
 import ./saved_game { Move, Progress }
+import ./saved_notes { Notebook }
 
 live saved = storage.slot("meddling-tubes", Progress())
+
+// The notes are kept apart, so that saving one can't undo a move that another tab is saving.
+live saved_notes = storage.slot("meddling-tubes-notes", Notebook())
 
 pub fn logbook_for(shift: Shift) -> Logbook { @saved.value.logbook_for(shift) }
 
@@ -15,7 +20,27 @@ pub fn record(posting: Posting, move: Move) {
   @saved.change(it => it.play(posting, move))
 }
 
-pub fn erase() { @saved.set(Progress()) }
+pub fn notes_on(shift: Shift, machine: Size) -> List<Note> {
+  @saved_notes.value.notes_on(shift, machine)
+}
+
+// Returns false if the machine has no room for the note.
+pub fn write_note(shift: Shift, machine: Size, note: Note) -> Bool {
+  claim before Storage.set(_, key, _) { key != "meddling-tubes" }
+
+  @saved_notes.change(it => it.write(shift, machine, note))
+}
+
+pub fn erase_note(shift: Shift, machine: Size, note: Note) {
+  claim before Storage.set(_, key, _) { key != "meddling-tubes" }
+
+  @saved_notes.change(it => it.erase(shift, machine, note))
+}
+
+pub fn erase() {
+  @saved.set(Progress())
+  @saved_notes.set(Notebook())
+}
 
 pub fn next_night() -> Shift { @saved.value.next_night() }
 

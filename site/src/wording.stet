@@ -1,4 +1,5 @@
 // The machines, in plain English.
+import ./rules/maze { Machine }
 import ./rules/spelling { Change, Question }
 
 pub fn capital(letter: Char) -> Text { "{letter}".upper_ascii() }
@@ -47,5 +48,24 @@ pub fn asked(question: Question) -> Text {
     :ends_with(letter) => "Does it end in {capital(letter)}?"
     :contains(letter) => "Does it contain the letter {capital(letter)}?"
     :starts_a_to_m => "Does it start with a letter from A to M?"
+  }
+}
+
+// The words on a machine, which tell it from its neighbors.
+pub fn nickname(machine: Machine) -> Text {
+  match machine {
+    :station(change, _) => plate(change)
+    :junction(question, _, _) => {
+      (small, large) = sign(question)
+      "{small} {large}"
+    }
+  }
+}
+
+// This follows a machine's number, as in "Machine 3 will reverse the word."
+pub fn rule(machine: Machine) -> Text {
+  match machine {
+    :station(change, _) => "will {deed(change)}."
+    :junction(question, _, _) => "asks: {asked(question)}"
   }
 }

@@ -1,5 +1,6 @@
-// Reading the word that a player has typed.
+// Reading the word or the note that a player has typed.
 import ../rules/dictionary { Word, is_listed, longest_word }
+import ../rules/note { Note }
 
 pub type Typed = word(Word) | refused(reason: Text)
 
@@ -41,3 +42,35 @@ expect read_typed(each("two words", "café", "r2"))
 
 expect read_typed("letters") == :refused("A canister holds 6 letters at most.")
 expect read_typed("niar") == :refused("NIAR isn’t in the office dictionary.")
+
+pub type TypedNote = note(Note) | refused(reason: Text)
+
+pub fn read_note(typed: Str) -> TypedNote {
+  // One to six letters or ?s get in, just as they were typed, and nothing else does.
+  spec small = typed.trim().lower_ascii()
+  claim (result is :note(_))
+    == (1 <= small.size <= 6
+      and every letter in small.bytes { 'a' <= letter <= 'z' or letter == '?' })
+  claim if result is :note(note) { note == small }
+
+  text = typed.trim().lower_ascii()
+  if Note.of(text) is some(note) { return :note(note) }
+
+  :refused(
+    if text.is_empty() {
+      "Type a note first."
+    } else if not text.bytes.all(letter => letter is 'a'..='z' | '?') {
+      "Use only letters from A to Z, or ?."
+    } else {
+      "A note has {longest_word} letters at most."
+    }
+  )
+}
+
+expect read_note(" ?hOPs ") == :note("?hops") and read_note("??????") == :note("??????")
+expect read_note("  ") == :refused("Type a note first.")
+
+expect read_note(each("hop5", "a b", "café", "_hops"))
+  == :refused("Use only letters from A to Z, or ?.")
+
+expect read_note(each("chopped", "???????")) == :refused("A note has 6 letters at most.")

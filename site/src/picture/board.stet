@@ -1,5 +1,6 @@
 // The whole picture of a floor.
 import ../game
+import ../pencil
 import ./canister { Canister, Letters }
 import ./layout { Layout }
 import ./machines { MachinePicture }
@@ -7,14 +8,15 @@ import ./room { Mood, Room }
 import ./trail { HintedRoute, Scorch, Trail, TrailLabels }
 import ./tubes { Inlet, Tubes }
 
-pub view Board(layout: Layout) {
+// A screen reader gets only the machines, as buttons. The rest is in description.stet.
+pub view Board(layout: Layout, on.choose: Size) {
   (plan, puzzle) = (game.floor.plan, game.floor.puzzle)
   corner = layout.far_corner(plan)
 
   <svg
     viewBox="0 0 {corner.x} {corner.y}"
     style.--picture-height={corner.y}
-    role="img"
+    role="group"
     aria-label="The tubes of {game.floor.title}"
   >
     <Tubes plan={plan} layout={layout}/>
@@ -27,14 +29,17 @@ pub view Board(layout: Layout) {
     <Inlet plan={plan} layout={layout}/>
     for i, site in plan.sites key i {
       <MachinePicture
+        index={i}
         machine={puzzle.maze.machines[i]}
         site={site}
         is_busy={game.busy_machine == i}
+        is_chosen={pencil.chosen_machine == i}
         layout={layout}
+        on.choose={on.choose(i)}
       />
     }
     for desk, order in puzzle.orders key desk {
-      <g transform={layout.room(plan.desks[desk]).translation()}>
+      <g transform={layout.room(plan.desks[desk]).translation()} aria-hidden="true">
         <Room
           clerk={game.clerk(desk)}
           wanted={order.wanted}

@@ -42,7 +42,7 @@ pub view Letters(floor: Floor, beat: Beat, share: F64, layout: Layout) {
     point.x.clamp(half_longest_word, layout.far_corner(floor.plan).x - half_longest_word) - point.x
   lift = min(hover, point.y - half_word_height)
 
-  <g transform={point.translation()}>
+  <g transform={point.translation()} aria-hidden="true">
     if beat is :burst(_) { <Blast share={share}/> }
     <g class="letters" transform="translate({nudge} {-lift})">
       for i, tile in tiles_for(floor, beat, share) key i {

@@ -1,6 +1,6 @@
 text { text-anchor: middle; font-family: var(--font-heading); font-weight: bold }
 .shadow { fill: #0007; translate: 3px 7px }
-.junction, .station { cursor: help }
+.machine { outline: none; cursor: pointer }
 
 .enamel { fill: #1f3f75; stroke: #e9eef7; stroke-width: 3.5; stroke-linejoin: round }
 .small-words { fill: #d5e1f7; font-size: 17px; font-weight: normal }
@@ -22,6 +22,10 @@ text { text-anchor: middle; font-family: var(--font-heading); font-weight: bold 
 .letter { fill: var(--ink); font-size: 29px }
 .vowels { fill: var(--ink); font: bold 22px var(--font-typed); letter-spacing: 6px; translate: 3px 0 }
 .plus-one { fill: white; font-size: 20px }
+
+.machine:is(:hover, :focus-visible) :is(.enamel, .casing) { stroke: white; stroke-width: 7 }
+.machine:focus-visible :is(.enamel, .casing) { stroke-dasharray: 14 7 }
+.machine[aria-expanded="true"] :is(.enamel, .casing) { stroke: #c9a8ff; stroke-width: 9 }
 
 .busy .enamel { fill: #2f66c4; stroke: #ffd95e }
 .busy .casing { fill: #c4412f; stroke: #ffd95e }

@@ -5,16 +5,40 @@ import ../rules/spelling { Change, Question }
 import ../wording { capital }
 import ./layout { Layout }
 
-pub view MachinePicture(machine: Machine, site: Site, is_busy: Bool, layout: Layout) {
-  <g class.busy={is_busy} transform={layout.point(site.cell).translation()}>
+pub view MachinePicture(
+  index: Size,
+  machine: Machine,
+  site: Site,
+  is_busy: Bool,
+  is_chosen: Bool,
+  layout: Layout,
+  on.choose,
+) {
+  <g
+    id="machine-{index}"
+    class="machine"
+    class.busy={is_busy}
+    transform={layout.point(site.cell).translation()}
+    role="button"
+    tabindex="0"
+    aria-label="Machine {index + 1}, {wording.nickname(machine)}"
+    aria-expanded={is_chosen}
+    on.click={on.choose()}
+    on.keydown.enter.prevent={on.choose()}
+    on.keydown.space.prevent={on.choose()}
+  >
     match machine {
       :station(change, _) => <Station change={change}/>
       :junction(question, _, _) => <Junction question={question}/>
     }
   </g>
   if site.exits is :fork(yes, no) {
-    <g class="exit yes" transform={layout.outlet(yes).translation()}><ExitSign word="yes"/></g>
-    <g class="exit no" transform={layout.outlet(no).translation()}><ExitSign word="no"/></g>
+    <g class="exit yes" aria-hidden="true" transform={layout.outlet(yes).translation()}>
+      <ExitSign word="yes"/>
+    </g>
+    <g class="exit no" aria-hidden="true" transform={layout.outlet(no).translation()}>
+      <ExitSign word="no"/>
+    </g>
   }
 }
 

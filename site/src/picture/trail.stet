@@ -39,7 +39,9 @@ pub view TrailLabels(layout: Layout) {
   for machine, site in game.floor.plan.sites key machine {
     if site.exits is not :onward(_) { continue }
     for pass, stop in game.stops_passed.filter(stop => stop.machine == machine) key pass {
-      <g transform={layout.point(site.cell).translation()}><Label text={stop.text_out} pass={pass}/></g>
+      <g transform={layout.point(site.cell).translation()}>
+        <Label text={stop.text_out} pass={pass}/>
+      </g>
     }
   }
 }
@@ -49,6 +51,7 @@ view Label(text: Str, pass: Size) {
 
   <g
     class="label"
+    aria-hidden="true"
     class.torn={not is_listed(text)}
     transform="translate(0 {machine_height / 2.0 + 13.0 + F64(pass) * 32.0}) rotate(-3)"
   >

@@ -47,5 +47,7 @@ pub view Inlet(plan: Plan, layout: Layout) {
     <ellipse class="horn" cx="-26" rx="13" ry="42"/>
     <ellipse class="throat" cx="-27" rx="8" ry="35"/>
   </g>
-  <text class="inlet-name" transform={mouth.point.translation()} x="2" y="5">"IN"</text>
+  <text class="inlet-name" aria-hidden="true" transform={mouth.point.translation()} x="2" y="5">
+    "IN"
+  </text>
 }

@@ -101,7 +101,8 @@ pub fn Maze.send_from(self, start: Size, word: Word) -> Trip {
   var stops = List<Stop>(), machine = start, contents: Word = word
   loop {
     invariant machine < @machines.size
-    invariant is_unbroken(:machine(start), word, stops) and every stop in stops { obeys_machine(self, stop) }
+    invariant is_unbroken(:machine(start), word, stops)
+      and every stop in stops { obeys_machine(self, stop) }
     invariant match stops.last() {
       some(last) => last.next == :machine(machine) and last.text_out == contents
       none => machine == start and contents == word

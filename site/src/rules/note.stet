@@ -13,7 +13,10 @@ pub type Outlook =
   | misses(desk: Size, word: Word)
   | delivers(desk: Size)
 
-pub type Mark = tick | cross
+pub table Mark | spoken: Str {
+  tick         | "ticked"
+  cross        | "crossed"
+}
 
 pub table Outlook.mark(self) -> Mark? {
   :has_gaps    => none

@@ -1,0 +1,47 @@
+.notepad { display: flex; flex-direction: column; padding: 4px 10px; overflow-y: auto; outline: none; background: #fffdf6; font-size: 1rem; line-height: 1.15 }
+header { display: flex; gap: 4px; align-items: center; justify-content: space-between }
+header button { flex: none; width: 26px; min-height: 26px; height: 26px }
+p { margin: 0 }
+
+form { display: flex; flex-direction: row; gap: 8px; align-items: center; margin: 2px 0 4px }
+label { flex: none; color: var(--faded-ink); font-size: 0.95rem }
+input, form button { height: 30px; min-height: 0 }
+
+input {
+  flex: 1;
+  min-width: 0;
+  border: 2px solid var(--faded-ink);
+  color: var(--graphite);
+  font: italic 1.1rem var(--font-pencil);
+  text-transform: uppercase;
+}
+
+#note-complaint { color: var(--red-ink); font-size: 0.95rem; font-weight: bold }
+.blank { color: var(--faded-ink); font-size: 0.95rem; font-style: italic }
+
+/* A shadow along the bottom shows that there are more notes, until the list is scrolled to its end. */
+ul {
+  margin: 0;
+  padding: 0;
+  overflow-y: auto;
+  background:
+    linear-gradient(#fffdf6 0 0) bottom / 100% 10px no-repeat local,
+    linear-gradient(#0000, #0005) bottom / 100% 8px no-repeat;
+  list-style: none;
+}
+
+li { display: flex; gap: 8px; align-items: center; min-height: 24px; margin: 0; border-top: 1px solid #9db8d6; font-size: 0.9rem; line-height: 1.1 }
+li button { flex: none; min-height: 23px; font-size: inherit }
+li button:first-of-type { margin-inline-start: auto }
+
+.jotting { display: flex; flex: none; gap: 2px; align-items: center; min-width: 4.6rem }
+.jotting b { color: var(--graphite); font: italic 0.95rem var(--font-pencil) }
+.tick, .cross { display: flex; font-size: 1rem }
+.tick { color: var(--green-ink) }
+.cross { color: var(--red-ink) }
+
+@media (pointer: coarse) {
+  header button { width: 36px; height: 36px }
+  input, form button { height: 38px }
+  li button { min-height: 36px }
+}

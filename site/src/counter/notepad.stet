@@ -1,0 +1,92 @@
+// The chosen machine's notepad.
+import icons { Icon }
+import ../game
+import ../pencil { Checked }
+import ../progress
+import ../rules/note { Note }
+import ../rules/notepad { most_notes }
+import ../wording
+import ./typing { read_note }
+
+pub view Notepad(machine: Size, on.close) {
+  var typed = ""
+  var complaint: Text? = none
+
+  fn write() {
+    match read_note(@typed) {
+      :refused(reason) => @complaint = reason
+      :note(note) => if progress.write_note(game.shift, machine, note) {
+        @typed = ""
+        @complaint = none
+      } else {
+        @complaint = "A machine keeps {most_notes} notes. Erase one first."
+      }
+    }
+  }
+
+  fn erase(note: Note) {
+    progress.erase_note(game.shift, machine, note)
+    @complaint = none
+  }
+
+  <section
+    class="paper notepad"
+    id="notepad"
+    tabindex="-1"
+    aria-label="Notepad for machine {machine + 1}"
+  >
+    <header>
+      <p id="rule">
+        <b>"Machine {machine + 1}"</b>
+        " {wording.rule(game.floor.puzzle.maze.machines[machine])}"
+      </p>
+      <button class="ghost icon" aria-label="Close" on.click={on.close()}>
+        <Icon name={icons.x}/>
+      </button>
+    </header>
+    <form on.submit={write()}>
+      <label for="note">"Word going in"</label>
+      <input
+        id="note"
+        value={edit @typed}
+        on.input={@complaint = none}
+        aria-invalid={@complaint is not none}
+        aria-describedby="rule note-complaint"
+        autocomplete="off"
+        autocapitalize="characters"
+        spellcheck="false"
+        enterkeyhint="done"
+      />
+      <button class="brass">"Write"</button>
+    </form>
+    <p id="note-complaint" role="alert">{@complaint else ""}</p>
+    <ul id="notes" aria-label="Notes, newest first">
+      for checked in pencil.notes[machine] {
+        <Row checked={checked} on.erase={erase(checked.note)}/>
+      }
+    </ul>
+    if pencil.notes[machine].is_empty() {
+      <p class="blank">
+        "Pencil in a word to check it from here. Use ? for a letter that you don’t know."
+      </p>
+    }
+  </section>
+}
+
+view Row(checked: Checked, on.erase) {
+  word = checked.note.upper_ascii()
+
+  <li>
+    <span class="jotting">
+      <b>{word}</b>
+      if checked.outlook.mark() is some(mark) {
+        <span class={mark.name} role="img" aria-label={mark.spoken}>
+          <Icon name={if mark == :tick { icons.check } else { icons.x }}/>
+        </span>
+      }
+    </span>
+    if checked.sentence() is some(sentence) { <span class="sentence">{sentence}</span> }
+    // too.
+    <button class="link" aria-label="Erase {word}" on.click={on.erase()}>"Erase"</button>
+  </li>
+}

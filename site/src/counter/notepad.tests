@@ -1,0 +1,124 @@
+import test_tabs { BrowserTab, css, wait }
+import ../playing { launch, machine, notes, open_muted, open_on, play, sentences, write, write_on }
+
+with test_tabs
+
+fn rule(tab: BrowserTab) -> List<Text> { tab.texts(css("#rule")) }
+
+fn complaint(tab: BrowserTab) -> Text { tab.texts(css(".notepad [role=alert]")).join("") }
+
+test "choosing a machine opens its notepad, with its rule, in place of any other" {
+  tab = open_muted("/?floor=12")
+  expect rule(tab).is_empty()
+  tab.click("Machine 7, trade")
+  expect rule(tab) == ["Machine 7 will turn every I into O, and every O into I."]
+  expect tab.is_focused("Word going in")
+  write(tab, "hops")
+  tab.type("Word going in", "half")
+
+  tab.click("Machine 6, contains O?")
+  expect rule(tab) == ["Machine 6 asks: Does it contain the letter O?"]
+  expect notes(tab).is_empty() and tab.value("Word going in") == ""
+  expect tab.name_of(css(".machine[aria-expanded=true]")) == "Machine 6, contains O?"
+}
+
+test "a notepad can be opened and shut by keyboard, and the focus goes back to its machine" {
+  tab = open_on(:laptop, "/?floor=1")
+  tab.focus(machine(1))
+  tab.press("tab")
+  tab.press(each("enter", "space"))
+  expect rule(tab) == ["Machine 2 will reverse the word."] and complaint(tab) == ""
+  expect tab.is_focused("Word going in") and tab.value("Word going in") == ""
+  if each(true, false) { tab.press("escape") } else { tab.press_in("Close", "enter") }
+  expect rule(tab).is_empty() and tab.is_focused(machine(2))
+}
+
+test "Escape shuts the notepad at once, even while the pointer rests on a machine" {
+  tab = open_on(:laptop, "/?floor=1")
+  tab.click(machine(2))
+  tab.hover(machine(each(2, 3)))
+  wait(1s)
+  tab.press("escape")
+  expect rule(tab).is_empty()
+}
+
+test "sending a word shuts the notepad, and so does leaving the floor" {
+  tab = open_muted("/?floor=12")
+  tab.click(machine(12))
+  launch(tab, "zzz")
+  expect rule(tab).size == 1
+  play(tab, "house")
+  expect rule(tab).is_empty()
+
+  tab.click(machine(12))
+  tab.click("HOUSE")
+  expect rule(tab).is_empty()
+
+  // The floor below has no twelfth machine.
+  tab.click(machine(12))
+  tab.click("Down a floor")
+  expect rule(tab).is_empty()
+  tab.back()
+  expect rule(tab).is_empty()
+}
+
+test "a note that wouldn't deliver is crossed, and the notepad says why" {
+  tab = open_muted("/?floor=12")
+  (number, note, sentence) = each(
+    (7, "HIPS", "From here, HIPS reaches Mr. Okoro as HOPS, not HIPS."),
+    (1, "HOUSE", "From here, HOUSE bursts as HUASI."),
+    (12, "DNOP", "DNOP isn’t a word here."),
+    (7, "RUNG", "From here, RUNG reaches Mr. Okoro as RUNG, not HIPS."),
+  )
+  write_on(tab, number, note)
+  expect notes(tab) == ["{note} crossed"] and sentences(tab) == [sentence]
+}
+
+test "a note that would deliver is ticked, even if no canister can bring it there" {
+  tab = open_muted("/?floor=12")
+  (number, note, sentence) = each(
+    (6, "RUNG", "From here, RUNG reaches Mrs. Rao as SUNG."),
+    (5, "SHOPS", "From here, SHOPS reaches Mr. Okoro as HIPS."),
+  )
+  write_on(tab, number, note)
+  expect notes(tab) == ["{note} ticked"] and sentences(tab) == [sentence]
+}
+
+test "what isn't a note is refused with the reason, and stays in the field" {
+  tab = open_muted("/?floor=12")
+  (typed, reason) = each(
+    ("", "Type a note first."),
+    ("HOP5", "Use only letters from A to Z, or ?."),
+    ("CHOPPED", "A note has 6 letters at most."),
+  )
+  write_on(tab, 12, typed)
+  expect complaint(tab) == reason and notes(tab).is_empty()
+  expect tab.value("Word going in") == typed and tab.attribute(css("#note"), "maxlength") is none
+}
+
+test "a machine keeps four notes, newest first, and refuses a fifth until one is erased" {
+  tab = open_muted("/?floor=6")
+  for note in ["HARE", "SHARE", "TRIP", "A"] { write_on(tab, 3, note) }
+  expect sentences(tab) == [
+    "From here, A bursts with no letters left.",
+    "From here, TRIP reaches Ms. Voss as SIP.",
+    "From here, SHARE reaches Mr. Grubb as ERA.",
+    "From here, HARE reaches Mr. Grubb as ERA.",
+  ]
+
+  write(tab, "BALL")
+  expect complaint(tab) == "A machine keeps 4 notes. Erase one first."
+  write(tab, "hare")
+  expect notes(tab) == ["HARE ticked", "A crossed", "TRIP ticked", "SHARE ticked"]
+  tab.click("Erase HARE")
+  write(tab, "BALL")
+  expect notes(tab) == ["BALL crossed", "A crossed", "TRIP ticked", "SHARE ticked"]
+  expect sentences(tab)[0] == "From here, BALL bursts as LLA." and complaint(tab) == ""
+}
+
+test "a double click on Erase erases one note" {
+  tab = open_on(:laptop, "/?floor=1")
+  for note in ["rats", "pots", "tops"] { write_on(tab, 2, note) }
+  tab.double_click("Erase TOPS")
+  expect notes(tab) == ["POTS crossed", "RATS ticked"]
+}
