@@ -26,13 +26,13 @@ pub fn notes_on(shift: Shift, machine: Size) -> List<Note> {
 
 // Returns false if the machine has no room for the note.
 pub fn write_note(shift: Shift, machine: Size, note: Note) -> Bool {
-  claim before Storage.set(_, key, _) { key != "meddling-tubes" }
+  claim Notebook.write called
 
   @saved_notes.change(it => it.write(shift, machine, note))
 }
 
 pub fn erase_note(shift: Shift, machine: Size, note: Note) {
-  claim before Storage.set(_, key, _) { key != "meddling-tubes" }
+  claim Notebook.erase called
 
   @saved_notes.change(it => it.erase(shift, machine, note))
 }

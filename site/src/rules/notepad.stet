@@ -5,7 +5,11 @@ import ./note { Note }
 pub const most_notes = 4
 
 pub type Notepad { pub readonly notes: List<Note> = [] }
-  claim @notes.size <= most_notes and @notes.all_distinct(note => note)
+  claim @notes.size <= most_notes
+  // allow(slow-guard): there are four notes at most.
+  claim every later in 0..@notes.size {
+    every earlier in 0..later { @notes[earlier] != @notes[later] }
+  }
 
 pub Notepad is Json
 
