@@ -130,3 +130,36 @@ fn Maze.call_at(self, machine: Size, word: Word) -> Stop {
     }
   }
 }
+
+// A machine knows nothing of how a canister got there, so a trip can be taken up at any of its
+// stops.
+pub proof fn ends_alike_from_any_stop(maze: Maze, word: Word, at: Size) {
+  spec trip = maze.send(word)
+
+  require at < trip.stops.size
+
+  claim maze.send_from(trip.stops[at].machine, trip.stops[at].word_in).ending == trip.ending
+
+  ends_alike(maze, trip, at, maze.send_from(trip.stops[at].machine, trip.stops[at].word_in), 0)
+}
+
+spec fn is_trip_from(maze: Maze, start: Place, trip: Trip) -> Bool {
+  is_unbroken(start, trip.word, trip.stops)
+    and (every stop in trip.stops { obeys_machine(maze, stop) })
+    and trip.stops.last() is some(last)
+    and ends_rightly(last, trip.ending)
+}
+
+proof fn ends_alike(maze: Maze, whole: Trip, at: Int, rest: Trip, rest_at: Int) {
+  require 0 <= at < whole.stops.size and 0 <= rest_at < rest.stops.size
+  require is_trip_from(maze, entrance, whole)
+  require is_trip_from(maze, :machine(rest.stops[0].machine), rest)
+  require whole.stops[at].machine == rest.stops[rest_at].machine
+  require whole.stops[at].word_in == rest.stops[rest_at].word_in
+  claim whole.ending == rest.ending
+  decreases whole.stops.size - at
+
+  if at + 1 < whole.stops.size and rest_at + 1 < rest.stops.size {
+    ends_alike(maze, whole, at + 1, rest, rest_at + 1)
+  }
+}

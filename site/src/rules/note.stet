@@ -1,5 +1,6 @@
 // A word that's penciled on a machine, and what would become of it from there.
 import ./dictionary { Word, is_listed, longest_word }
+import ./maze { ends_alike_from_any_stop }
 import ./puzzle { Puzzle }
 
 // A ? is a gap, for a letter that the player hasn't worked out yet.
@@ -61,4 +62,17 @@ pub fn outlook_for(puzzle: Puzzle, machine: Size, note: Note) -> Outlook {
       :misses(desk, got)
     }
   }
+}
+
+// A mark never misleads. Wherever a word that's sent gets to, a note of what it has become there is
+// ticked if it goes on to fill an order, and crossed if it doesn't.
+pub proof fn marks_agree_with_sending(puzzle: Puzzle, word: Word, at: Size, note: Note) {
+  spec stops = puzzle.maze.send(word).stops
+
+  require at < stops.size and note == stops[at].word_in
+
+  claim outlook_for(puzzle, stops[at].machine, note).mark()
+    == if puzzle.filled_desk(word) is none { :cross } else { :tick }
+
+  ends_alike_from_any_stop(puzzle.maze, word, at)
 }
