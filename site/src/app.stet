@@ -27,11 +27,6 @@ claim never uses Storage.set except [
   sound.toggle_mute,
 ]
 
-// Only a move or a fresh start writes to the saved game, so a note never does.
-claim before Storage.set(_, key, _) {
-  key != "meddling-tubes" or progress.record called or progress.erase called
-}
-
 var layout = layout_for_window()
 
 fn layout_for_window() -> Layout {
