@@ -50,6 +50,12 @@ fn send(word: Word) {
   Window.scroll_into_view("board")
 }
 
+// The button that was pressed goes with the notepad, so a mouse gets the field back.
+fn send_note(word: Word) {
+  if not @has_touch_keyboard { Window.focus("word") }
+  send(word)
+}
+
 fn open_notepad(machine: Size) {
   pencil.open_notepad(machine)
   Window.focus(if @has_touch_keyboard { "notepad" } else { "note" })
@@ -85,7 +91,12 @@ view Page() {
       <div class="counter">
         <Orders/><Sender wants_focus={not @has_touch_keyboard} on.send={send(value)}/><Slip/>
         if pencil.chosen_machine is some(machine) {
-          <Notepad key={machine} machine={machine} on.close={close_notepad()}/>
+          <Notepad
+            key={machine}
+            machine={machine}
+            on.send={send_note(value)}
+            on.close={close_notepad()}
+          />
         }
       </div>
     </main>

@@ -4,8 +4,8 @@ import ./sheet { Sheet }
 
 const most_shown = 120
 
-pub view Lookup(on.close) {
-  var pattern = ""
+pub view Lookup(first_pattern: Str = "", on.close) {
+  var pattern: Text = first_pattern
   live found = matching(@pattern.trim().lower_ascii())
 
   <Sheet title="The office dictionary" on.close={on.close()}>

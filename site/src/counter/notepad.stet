@@ -1,16 +1,20 @@
 // The chosen machine's notepad.
 import icons { Icon }
 import ../game
+import ../lookup { Lookup }
 import ../pencil { Checked }
 import ../progress
+import ../rules/dictionary { Word }
+import ../rules/maze { Place, entrance }
 import ../rules/note { Note }
 import ../rules/notepad { most_notes }
 import ../wording
 import ./typing { read_note }
 
-pub view Notepad(machine: Size, on.close) {
+pub view Notepad(machine: Size, on.send: Word, on.close) {
   var typed = ""
   var complaint: Text? = none
+  var looked_up: Note? = none
 
   fn write() {
     match read_note(@typed) {
@@ -62,7 +66,15 @@ pub view Notepad(machine: Size, on.close) {
     <p id="note-complaint" role="alert">{@complaint else ""}</p>
     <ul id="notes" aria-label="Notes, newest first">
       for checked in pencil.notes[machine] {
-        <Row checked={checked} on.erase={erase(checked.note)}/>
+        note = checked.note
+        <Row checked={checked}>
+          if checked.outlook == :has_gaps {
+            <Deed verb="Look up" note={note} on.click={@looked_up = note}/>
+          } else if Place.machine(machine) == entrance and Word.of(note) is some(word) {
+            <Deed verb="Send" note={note} on.click={on.send(word)}/>
+          }
+          <Deed verb="Erase" note={note} on.click={erase(note)}/>
+        </Row>
       }
     </ul>
     if pencil.notes[machine].is_empty() {
@@ -71,14 +83,15 @@ pub view Notepad(machine: Size, on.close) {
       </p>
     }
   </section>
+  if @looked_up is some(pattern) {
+    <Lookup first_pattern={pattern.upper_ascii()} on.close={@looked_up = none}/>
+  }
 }
 
-view Row(checked: Checked, on.erase) {
-  word = checked.note.upper_ascii()
-
+view Row(checked: Checked, children: view()) {
   <li>
     <span class="jotting">
-      <b>{word}</b>
+      <b>{checked.note.upper_ascii()}</b>
       if checked.outlook.mark() is some(mark) {
         <span class={mark.name} role="img" aria-label={mark.spoken}>
           <Icon name={if mark == :tick { icons.check } else { icons.x }}/>
@@ -87,6 +100,12 @@ view Row(checked: Checked, on.erase) {
     </span>
     if checked.sentence() is some(sentence) { <span class="sentence">{sentence}</span> }
     // too.
-    <button class="link" aria-label="Erase {word}" on.click={on.erase()}>"Erase"</button>
+    children()
   </li>
+}
+
+view Deed(verb: Str, note: Note, on.click) {
+  <button class="link" aria-label="{verb} {note.upper_ascii()}" on.click={on.click()}>
+    {verb}
+  </button>
 }

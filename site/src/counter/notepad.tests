@@ -1,5 +1,8 @@
 import test_tabs { BrowserTab, css, wait }
-import ../playing { launch, machine, notes, open_muted, open_on, play, sentences, write, write_on }
+import ../playing {
+  field, launch, machine, notes, open_muted, open_on, orders, play, sentences, slip, write,
+  write_on,
+}
 
 with test_tabs
 
@@ -121,4 +124,52 @@ test "a double click on Erase erases one note" {
   for note in ["rats", "pots", "tops"] { write_on(tab, 2, note) }
   tab.double_click("Erase TOPS")
   expect notes(tab) == ["POTS crossed", "RATS ticked"]
+}
+
+fn buttons(tab: BrowserTab) -> List<Text> { tab.texts(css("#notes button")) }
+
+test "an order is worked out backward in notes, and only sending the last one fills it" {
+  tab = open_muted("/?floor=12")
+  steps = [(7, "HOPS"), (5, "CHOPS"), (1, "CHIPS")]
+  for (number, note) in steps {
+    write_on(tab, number, note.lower_ascii())
+    expect notes(tab) == ["{note} ticked"]
+    expect buttons(tab).has("Send") == (number == 1)
+  }
+
+  expect sentences(tab) == ["From here, CHIPS reaches Mr. Okoro as HIPS."]
+  expect orders(tab)[0] == "Mr. Okoro wants HIPS" and slip(tab) == ""
+  expect tab.count(css(".hinted, .trail, .recent")) == 0
+
+  tab.click("Send CHIPS")
+  expect rule(tab).is_empty() and tab.count(css(".canister")) == 1 and tab.is_focused(field)
+  tab.click("Skip ahead")
+  expect orders(tab)[0] == "Mr. Okoro has HIPS, from CHIPS"
+  expect tab.texts(css(".orders .stars")) == ["★★★"]
+  expect tab.texts(css(".recent button")) == ["CHIPS"]
+  for (number, note) in steps {
+    tab.click(machine(number))
+    expect notes(tab) == ["{note} ticked"]
+  }
+}
+
+test "on the first machine, any listed word has Send, even a crossed one" {
+  tab = open_muted("/?floor=12")
+  for note in ["dnop", "house", "ch?ps"] { write_on(tab, 1, note) }
+  expect buttons(tab) == ["Look up", "Erase", "Send", "Erase", "Erase"]
+  tab.click("Send HOUSE")
+  expect slip(tab) == "you sent | HOUSE"
+}
+
+test "a note with a gap has no mark or sentence, and opens the dictionary on its pattern" {
+  tab = open_on(:laptop, "/?floor=12")
+  write_on(tab, 5, "?HOPS")
+  expect notes(tab) == ["?HOPS"] and sentences(tab).is_empty()
+  tab.click("Look up ?HOPS")
+  expect tab.texts(css("dialog li")) == ["CHOPS", "SHOPS", "WHOPS"]
+  if each(true, false) { tab.press("escape") } else { tab.click(css("dialog [aria-label=Close]")) }
+  expect tab.count(css("dialog")) == 0 and tab.is_focused("Look up ?HOPS")
+  expect rule(tab) == ["Machine 5 will clip off the first letter."]
+  write(tab, "CHOPS")
+  expect notes(tab) == ["CHOPS ticked", "?HOPS"]
 }
