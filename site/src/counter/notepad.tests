@@ -1,4 +1,4 @@
-import test_tabs { BrowserTab, css, wait }
+import test_tabs { BrowserTab, css, role, wait }
 import ../playing {
   field, launch, machine, notes, open_muted, open_on, orders, play, sentences, slip, write,
   write_on,
@@ -38,8 +38,14 @@ test "a notepad can be opened and shut by keyboard, and the focus goes back to i
 
 test "Escape shuts the notepad at once, even while the pointer rests on a machine" {
   tab = open_on(:laptop, "/?floor=1")
+
+  // Measuring moves the test to Chromium, which knows what's under the pointer.
+  expect tab.bounding_box(machine(2)).width > 0.0
+  tab.hover(machine(2))
+  wait(1s)
+  expect tab.texts(role(:tooltip)) == ["This will reverse the word."]
   tab.click(machine(2))
-  tab.hover(machine(each(2, 3)))
+  tab.hover(machine(each(1, 2, 3)))
   wait(1s)
   tab.press("escape")
   expect rule(tab).is_empty()

@@ -33,7 +33,7 @@ pub view Board(layout: Layout, on.choose: Size) {
         machine={puzzle.maze.machines[i]}
         site={site}
         is_busy={game.busy_machine == i}
-        is_chosen={pencil.chosen_machine == i}
+        chosen={pencil.chosen_machine}
         layout={layout}
         on.choose={on.choose(i)}
       />

@@ -10,10 +10,13 @@ pub view MachinePicture(
   machine: Machine,
   site: Site,
   is_busy: Bool,
-  is_chosen: Bool,
+  chosen: Size?,
   layout: Layout,
   on.choose,
 ) {
+  // A tooltip would take the Escape that's meant for an open notepad.
+  has_tip = chosen is none
+
   <g
     id="machine-{index}"
     class="machine"
@@ -22,14 +25,14 @@ pub view MachinePicture(
     role="button"
     tabindex="0"
     aria-label="Machine {index + 1}, {wording.nickname(machine)}"
-    aria-expanded={is_chosen}
+    aria-expanded={chosen == index}
     on.click={on.choose()}
     on.keydown.enter.prevent={on.choose()}
     on.keydown.space.prevent={on.choose()}
   >
     match machine {
-      :station(change, _) => <Station change={change}/>
-      :junction(question, _, _) => <Junction question={question}/>
+      :station(change, _) => <Station change={change} has_tip={has_tip}/>
+      :junction(question, _, _) => <Junction question={question} has_tip={has_tip}/>
     }
   </g>
   if site.exits is :fork(yes, no) {
@@ -42,10 +45,10 @@ pub view MachinePicture(
   }
 }
 
-view Junction(question: Question) {
+view Junction(question: Question, has_tip: Bool) {
   (small, large) = wording.sign(question)
 
-  <g class="junction" data-tip={wording.asked(question)}>
+  <g class="junction" data-tip={if has_tip { wording.asked(question) }}>
     <path class="shadow" d="M-44-44H44L66 0 44 44H-44L-66 0Z"/>
     <path class="enamel" d="M-44-44H44L66 0 44 44H-44L-66 0Z"/>
     <text class="small-words" y="-9">{small}</text>
@@ -58,8 +61,8 @@ view ExitSign(word: Str) {
   <text y="5">{word}</text>
 }
 
-pub view Station(change: Change) {
-  <g class="station" data-tip="This will {wording.deed(change)}.">
+pub view Station(change: Change, has_tip: Bool = true) {
+  <g class="station" data-tip={if has_tip { "This will {wording.deed(change)}." }}>
     <rect class="shadow" x="-64" y="-44" width="128" height="88" rx="12"/>
     <rect class="casing" x="-64" y="-44" width="128" height="88" rx="12"/>
     <rect class="window" x="-55" y="-35" width="110" height="46" rx="6"/>
