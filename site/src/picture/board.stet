@@ -4,6 +4,7 @@ import ../pencil
 import ./canister { Canister, Letters }
 import ./layout { Layout }
 import ./machines { MachinePicture }
+import ./notes { Notes }
 import ./room { Mood, Room }
 import ./trail { HintedRoute, Scorch, Trail, TrailLabels }
 import ./tubes { Inlet, Tubes }
@@ -23,6 +24,8 @@ pub view Board(layout: Layout, on.choose: Size) {
     <Trail layout={layout}/>
     <HintedRoute layout={layout}/>
     <Scorch layout={layout}/>
+    // The notes come early, so that a flight passes over them.
+    <Notes layout={layout} on.choose={on.choose(value)}/>
     if game.flight is some(flight) and flight.beat() is some(beat) {
       <Canister beat={beat} share={flight.share()} layout={layout}/>
     }
