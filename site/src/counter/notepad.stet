@@ -16,12 +16,18 @@ pub view Notepad(machine: Size, on.send: Word, on.close) {
   var complaint: Text? = none
   var looked_up: Note? = none
 
+  // Only a note that has just been written here is read aloud. Typing the next one clears this, so
+  // that the same note is read again if it's written again.
+  var written: Note? = none
+  live announced = pencil.notes[machine].first_where(checked => checked.note == @written)
+
   fn write() {
     match read_note(@typed) {
       :refused(reason) => @complaint = reason
       :note(note) => if progress.write_note(game.shift, machine, note) {
         @typed = ""
         @complaint = none
+        @written = note
       } else {
         @complaint = "A machine keeps {most_notes} notes. Erase one first."
       }
@@ -30,7 +36,12 @@ pub view Notepad(machine: Size, on.send: Word, on.close) {
 
   fn erase(note: Note) {
     progress.erase_note(game.shift, machine, note)
+    clear_messages()
+  }
+
+  fn clear_messages() {
     @complaint = none
+    @written = none
   }
 
   <section
@@ -53,7 +64,7 @@ pub view Notepad(machine: Size, on.send: Word, on.close) {
       <input
         id="note"
         value={edit @typed}
-        on.input={@complaint = none}
+        on.input={clear_messages()}
         aria-invalid={@complaint is not none}
         aria-describedby="rule note-complaint"
         autocomplete="off"
@@ -64,10 +75,11 @@ pub view Notepad(machine: Size, on.send: Word, on.close) {
       <button class="brass">"Write"</button>
     </form>
     <p id="note-complaint" role="alert">{@complaint else ""}</p>
+    <p class="sr-only" role="status">{@announced?.sentence() else ""}</p>
     <ul id="notes" aria-label="Notes, newest first">
       for checked in pencil.notes[machine] {
         note = checked.note
-        <Row checked={checked}>
+        <Row checked={checked} is_announced={note == @written}>
           if checked.outlook == :has_gaps {
             <Deed verb="Look up" note={note} on.click={@looked_up = note}/>
           } else if Place.machine(machine) == entrance and Word.of(note) is some(word) {
@@ -88,7 +100,7 @@ pub view Notepad(machine: Size, on.send: Word, on.close) {
   }
 }
 
-view Row(checked: Checked, children: view()) {
+view Row(checked: Checked, is_announced: Bool, children: view()) {
   <li>
     <span class="jotting">
       <b>{checked.note.upper_ascii()}</b>
@@ -98,7 +110,9 @@ view Row(checked: Checked, children: view()) {
         </span>
       }
     </span>
-    if checked.sentence() is some(sentence) { <span class="sentence">{sentence}</span> }
+    if checked.sentence() is some(sentence) {
+      <span class="sentence" aria-hidden={is_announced}>{sentence}</span>
+    }
     // too.
     children()
   </li>

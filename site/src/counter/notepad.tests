@@ -179,3 +179,40 @@ test "a note with a gap has no mark or sentence, and opens the dictionary on its
   write(tab, "CHOPS")
   expect notes(tab) == ["CHOPS ticked", "?HOPS"]
 }
+
+fn announced(tab: BrowserTab) -> Text { tab.texts(css(".notepad [role=status]")).join("") }
+
+test "a screen reader hears a new note's sentence once, and no older one" {
+  (tab, other) = (open_muted("/?floor=1"), open_muted("/?floor=1"))
+  other.click(machine(2))
+  write_on(tab, 2, "pots")
+  write(tab, "rats")
+  sentence = "From here, RATS reaches Mr. Okoro as STAR."
+  expect announced(tab) == sentence and tab.count(role(:status), showing: sentence) == 1
+  expect tab.texts(css(".sentence[aria-hidden=true]")) == [sentence]
+  expect announced(other) == "" and notes(other).size == 2
+
+  // The status empties in between, so the same note is heard if it's written again.
+  tab.type("Word going in", "rats")
+  expect announced(tab) == "" and tab.count(css(".sentence[aria-hidden=true]")) == 0
+  tab.press("enter")
+  expect announced(tab) == sentence
+
+  tab.click("Erase RATS")
+  expect announced(tab) == ""
+  write(tab, "tops")
+  tab.click(machine(1))
+  tab.click(machine(2))
+  expect announced(tab) == ""
+}
+
+test "a screen reader gets each machine's notes, with the notepad shut" {
+  tab = open_muted("/?floor=1")
+  for note in ["pots", "?ats", "rats"] { write_on(tab, 2, note) }
+  tab.press("escape")
+  about = tab.attribute(machine(2), "aria-describedby") else panic("it has no description")
+  expect tab.texts(css("section.sr-only #{about}")) == [
+    "Machine 2 will reverse the word, and leads to Mr. Okoro. Notes, newest first: RATS, ticked; ?ATS; POTS, crossed.",
+  ]
+  expect tab.count(css("section.sr-only li"), showing: "Notes") == 1
+}

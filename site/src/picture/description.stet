@@ -1,5 +1,6 @@
 // The picture in words, for someone who can't see it.
 import ../game
+import ../pencil { Checked }
 import ../rules/maze { Machine, Place }
 import ../wording
 
@@ -8,7 +9,7 @@ pub view Description() {
     <p>"Every canister starts at machine 1."</p>
     <ul>
       for i, machine in game.floor.puzzle.maze.machines key i {
-        <li>"Machine {i + 1} {described(machine)}"</li>
+        <li id="about-machine-{i}">"Machine {i + 1} {described(machine)}{listed(pencil.notes[i])}"</li>
       }
     </ul>
   </section>
@@ -20,6 +21,16 @@ fn described(machine: Machine) -> Text {
     :junction(question, yes, no) =>
       "asks: {wording.asked(question)} Yes leads to {named(yes)}, and no to {named(no)}."
   }
+}
+
+fn listed(notes: [Checked]) -> Text {
+  if notes.is_empty() { return "" }
+
+  entries = notes.map(checked => match checked.outlook.mark() {
+    some(mark) => "{checked.note.upper_ascii()}, {mark.spoken}"
+    none => checked.note.upper_ascii()
+  })
+  " Notes, newest first: {entries.join("; ")}."
 }
 
 fn named(place: Place) -> Text {

@@ -25,6 +25,7 @@ pub view MachinePicture(
     role="button"
     tabindex="0"
     aria-label="Machine {index + 1}, {wording.nickname(machine)}"
+    aria-describedby="about-machine-{index}"
     aria-expanded={chosen == index}
     on.click={on.choose()}
     on.keydown.enter.prevent={on.choose()}
