@@ -122,11 +122,20 @@ body, .office { background: var(--wood) }
 /* A phone gets the tall picture, and the field stays in reach while the page scrolls. */
 @media (max-width: 900px) and (orientation: portrait) {
   /* This is room for the field, with its label on two lines and a row of words to send again. */
-  .board { --field-height: 9rem; min-height: 0; margin: 0 2px 6px; scroll-margin-bottom: var(--field-height) }
+  main { --field-height: 9rem }
+  .board { min-height: 0; margin: 0 2px 6px; scroll-margin-bottom: var(--field-height) }
 
   /* This is the desks' end of the maze, to scroll to. A complaint makes the field taller. */
   #desks { position: absolute; inset: 50% 0 0; scroll-margin-bottom: var(--field-height); pointer-events: none }
   main:has(#word[aria-invalid="true"]) #desks { scroll-margin-bottom: calc(var(--field-height) + 3rem) }
+
+  /* A notepad may be taller than the field, except while a flight needs the room. */
+  main { --panel-height: var(--field-height) }
+  main:has(.notepad):not(.in-flight) { --panel-height: min(23rem, 52dvh) }
+
+  /* A machine is scrolled clear of that, with its note, and of the way on to the next floor. */
+  .machine { scroll-margin-block: 1.5rem calc(var(--panel-height) + 1rem) }
+  main:has(.is-news) .machine { scroll-margin-top: 11rem }
 
   /* A short maze fits on the first screen, and a long one fits once the masthead has scrolled off. */
   .board > svg {
@@ -142,6 +151,16 @@ body, .office { background: var(--wood) }
   .counter > .sender { position: sticky; bottom: 0; z-index: 2; order: 2; margin-inline: 0; border-radius: 0 }
 
   /* An open notepad takes the field's place along the bottom, and the field waits just before it. */
-  .counter > .notepad { position: sticky; inset: auto 0 0; z-index: 2; order: 3; min-height: 0; margin-inline: 0; border-radius: 0 }
+  .counter > .notepad {
+    position: sticky;
+    inset: auto 0 0;
+    z-index: 2;
+    order: 3;
+    min-height: 0;
+    max-height: var(--panel-height);
+    margin-inline: 0;
+    border-radius: 0;
+  }
+
   .counter:has(> .notepad) > .sender { position: static }
 }

@@ -59,6 +59,24 @@ fn send_note(word: Word) {
 fn open_notepad(machine: Size) {
   pencil.open_notepad(machine)
   Window.focus(if @has_touch_keyboard { "notepad" } else { "note" })
+  show_notepad()
+}
+
+fn show_new_note() {
+  if @has_touch_keyboard { Window.focus("notepad") }
+  Window.scroll("notes", 0, 0)
+  show_notepad()
+}
+
+// A flight comes first, and the page moves on to the notepad once that has landed.
+fn show_notepad() {
+  machine = pencil.chosen_machine else return
+  if game.is_flying {
+    Window.scroll_into_view("board")
+  } else {
+    Window.scroll_into_view("machine-{machine}")
+    Window.scroll_into_view("notepad")
+  }
 }
 
 fn close_notepad() {
@@ -73,13 +91,14 @@ task show_desks_on_landing {
 
   await next_draw()
   if @layout == :tall { Window.scroll_into_view("desks") }
+  show_notepad()
 }
 
 view Page() {
   <div class="office light" on.keydown.escape={close_notepad()}>
     <title>"{game.shift.name()} · The Meddling Message Tubes"</title>
     <Masthead/>
-    <main key={game.shift.name()}>
+    <main key={game.shift.name()} class.in-flight={game.is_flying}>
       <div class="stage" class.at-night={game.shift is :night(_)}>
         <Notice/>
         <div class="board" id="board" tabindex="-1">
@@ -94,6 +113,7 @@ view Page() {
           <Notepad
             key={machine}
             machine={machine}
+            on.write={show_new_note()}
             on.send={send_note(value)}
             on.close={close_notepad()}
           />

@@ -41,7 +41,16 @@ li button:first-of-type { margin-inline-start: auto }
 .cross { color: var(--red-ink) }
 
 @media (pointer: coarse) {
-  header button { width: 36px; height: 36px }
-  input, form button { height: 38px }
-  li button { min-height: 36px }
+  header button { width: 36px; height: 36px; margin: -5px -5px -5px 0 }
+  header { padding-block: 5px; margin-top: -4px }
+  input, form button { height: 36px }
+  li { column-gap: 14px }
+  li button { min-height: 30px }
+}
+
+/* Here a sentence goes under its note. During a flight, the rule gives way to the newest one. */
+@media (max-width: 520px) and (orientation: portrait) {
+  li { flex-wrap: wrap; row-gap: 0 }
+  .sentence { order: 1; width: 100%; margin: -3px 0 3px }
+  :global(.in-flight) #rule { overflow: hidden; text-overflow: ellipsis; white-space: nowrap }
 }

@@ -11,7 +11,7 @@ import ../rules/notepad { most_notes }
 import ../wording
 import ./typing { read_note }
 
-pub view Notepad(machine: Size, on.send: Word, on.close) {
+pub view Notepad(machine: Size, on.write, on.send: Word, on.close) {
   var typed = ""
   var complaint: Text? = none
   var looked_up: Note? = none
@@ -28,6 +28,7 @@ pub view Notepad(machine: Size, on.send: Word, on.close) {
         @typed = ""
         @complaint = none
         @written = note
+        on.write()
       } else {
         @complaint = "A machine keeps {most_notes} notes. Erase one first."
       }
