@@ -31,6 +31,13 @@ pub view Help(on.close) {
         "Any word that delivers the order counts. An order is worth {most_stars} stars, less one for each hint. Misses are free."
       </li>
       <li>"A hint also marks its order’s route on the tubes. Route marks it again, for free."</li>
+      <li>
+        "Choose any machine to pencil a "
+        <b>"note"</b>
+        " on it, for free: the word as it goes into that machine, with ? for a letter that you don’t know. "
+        "It gets a tick if it would go on to reach a desk as that desk’s word, and otherwise a cross. "
+        "A tick doesn’t tell you whether any starting word can get there. That’s the puzzle."
+      </li>
     </ul>
     <div class="stations">
       for i, (change, word) in examples key i { <Example change={change} word={word}/> }
