@@ -55,6 +55,7 @@ pub fn Flight.new(floor: Floor, word: Word) -> Flight {
   trip = floor.puzzle.maze.send(word)
   var beats: List<Beat> = [:ride(floor.plan.inlet, trip.word)]
   for i, stop in trip.stops {
+    // Each stop so far has added its two beats.
     invariant beats.size == 2 * i + 1
     invariant every done in 0..i {
       is_shown_rightly(floor, trip.stops[done], beats[2 * done + 1], beats[2 * done + 2])

@@ -114,7 +114,6 @@ view Row(checked: Checked, is_announced: Bool, children: view()) {
     if checked.sentence() is some(sentence) {
       <span class="sentence" aria-hidden={is_announced}>{sentence}</span>
     }
-    // too.
     children()
   </li>
 }

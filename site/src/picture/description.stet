@@ -9,7 +9,9 @@ pub view Description() {
     <p>"Every canister starts at machine 1."</p>
     <ul>
       for i, machine in game.floor.puzzle.maze.machines key i {
-        <li id="about-machine-{i}">"Machine {i + 1} {described(machine)}{listed(pencil.notes[i])}"</li>
+        <li id="about-machine-{i}">
+          "Machine {i + 1} {described(machine)}{listed(pencil.notes[i])}"
+        </li>
       }
     </ul>
   </section>
@@ -30,6 +32,7 @@ fn listed(notes: [Checked]) -> Text {
     some(mark) => "{checked.note.upper_ascii()}, {mark.spoken}"
     none => checked.note.upper_ascii()
   })
+
   " Notes, newest first: {entries.join("; ")}."
 }
 

@@ -1,6 +1,7 @@
 text { text-anchor: middle; font-family: var(--font-heading); font-weight: bold }
 .shadow { fill: #0007; translate: 3px 7px }
-.machine { outline: none; cursor: pointer }
+.station { cursor: help }
+.machine, .machine .station { outline: none; cursor: pointer }
 
 .enamel { fill: #1f3f75; stroke: #e9eef7; stroke-width: 3.5; stroke-linejoin: round }
 .small-words { fill: #d5e1f7; font-size: 17px; font-weight: normal }
