@@ -164,3 +164,46 @@ body, .office { background: var(--wood) }
 
   .counter:has(> .notepad) > .sender { position: static }
 }
+
+/* A phone on its side keeps the field in a strip along the bottom. app.stet says when that is. */
+.sideways > main {
+  --strip-height: 2.75rem;
+  /* This is the picture's own height, at the size that the window allows, with no wall to spare. */
+  --maze-height: min(340px, 100dvh - 6px, (100vw - 20px) / var(--picture-ratio));
+  --room-below: calc(100dvh - var(--maze-height));
+  --strip-bottom: 0px;
+  flex-flow: row wrap;
+}
+
+/* A flight comes first. If the strip is short of room by any amount, it's let go off the screen. */
+.sideways > .in-flight { --strip-bottom: min(0px, (var(--room-below) - var(--strip-height)) * 1000) }
+
+.sideways .stage { flex-basis: 100% }
+
+.sideways .board {
+  flex: none;
+  height: var(--maze-height);
+  min-height: 0;
+  scroll-margin-bottom: min(var(--strip-height), var(--room-below));
+}
+
+.sideways .counter { display: contents }
+.sideways .counter > .paper { flex: 1 1 100%; min-width: 0; margin: 10px 10px 0 }
+.sideways .counter > .orders { flex-basis: 40%; margin-right: 0 }
+.sideways .counter > .slip { flex-basis: 40% }
+.sideways .counter > .recent { order: 1 }
+.sideways .counter > .notepad { position: static; order: 1 }
+
+.sideways .counter > .sender {
+  position: sticky;
+  bottom: var(--strip-bottom);
+  z-index: 2;
+  order: 2;
+  min-height: var(--strip-height);
+  margin-inline: 0;
+  border-radius: 0;
+  box-shadow: 0 -2px var(--brass-dark);
+}
+
+/* Whatever gets the focus is scrolled clear of the strip, even one that has a complaint in it. */
+.sideways :is(.machine, .orders button, .slip button, .recent button) { scroll-margin-bottom: 5rem }

@@ -33,10 +33,20 @@ fn layout_for_window() -> Layout {
   if Window.matches_media("(max-width: 900px) and (orientation: portrait)") { :tall } else { :wide }
 }
 
+var is_sideways = is_phone_on_its_side()
+
+// There's no least height, since in some browsers the keyboard makes the window lower.
+fn is_phone_on_its_side() -> Bool {
+  Window.matches_media(
+    "(pointer: coarse) and (min-width: 568px) and (max-width: 932px) and (max-height: 430px)"
+  )
+}
+
 task follow_window {
   loop {
     await Window.wait_for(["resize"])
     @layout = layout_for_window()
+    @is_sideways = is_phone_on_its_side()
   }
 }
 
@@ -95,10 +105,16 @@ task show_desks_on_landing {
 }
 
 view Page() {
-  <div class="office light" on.keydown.escape={close_notepad()}>
+  corner = @layout.far_corner(game.floor.plan)
+
+  <div class="office light" class.sideways={@is_sideways} on.keydown.escape={close_notepad()}>
     <title>"{game.shift.name()} · The Meddling Message Tubes"</title>
     <Masthead/>
-    <main key={game.shift.name()} class.in-flight={game.is_flying}>
+    <main
+      key={game.shift.name()}
+      class.in-flight={game.is_flying}
+      style.--picture-ratio={corner.x / corner.y}
+    >
       <div class="stage" class.at-night={game.shift is :night(_)}>
         <Notice/>
         <div class="board" id="board" tabindex="-1">
@@ -108,7 +124,13 @@ view Page() {
         <Description/>
       </div>
       <div class="counter">
-        <Orders/><Sender wants_focus={not @has_touch_keyboard} on.send={send(value)}/><Slip/>
+        <Orders/>
+        <Sender
+          wants_focus={not @has_touch_keyboard}
+          is_strip={@is_sideways}
+          on.send={send(value)}
+        />
+        <Slip/>
         if pencil.chosen_machine is some(machine) {
           <Notepad
             key={machine}

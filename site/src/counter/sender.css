@@ -31,3 +31,21 @@ input {
 @media (max-width: 520px) and (orientation: portrait) {
   .has-verdict label { position: absolute; clip-path: inset(50%); width: 1px; height: 1px; overflow: hidden }
 }
+
+/* The strip is one row, with the ticker and any complaint beside the field. */
+:global(.sideways) .sender { display: grid; align-content: center; padding: 4px 15rem 4px 12px }
+:global(.sideways) form { gap: 0 }
+:global(.sideways) label { color: var(--faded-ink); font-size: 0.8rem; font-weight: normal; line-height: 1.1 }
+:global(.sideways) .keys { position: absolute; right: 12px; bottom: 4px; gap: 6px; width: 13.5rem }
+:global(.sideways) input { height: 2.25rem; min-height: 0; padding: 0; font-size: 1.5rem }
+:global(.sideways) .keys button { height: 2.25rem; min-height: 0; min-width: 0; font-size: 1.1rem }
+:global(.sideways) #complaint { font-size: 0.9rem; line-height: 1.2 }
+
+/* A verdict or a complaint gets the label's place. */
+:global(.sideways) :is(.has-verdict, form:has([aria-invalid="true"])) label {
+  position: absolute;
+  clip-path: inset(50%);
+  width: 1px;
+  height: 1px;
+  overflow: hidden;
+}

@@ -6,7 +6,7 @@ import ./typing { read_typed }
 
 const most_recent_words = 7
 
-pub view Sender(wants_focus: Bool, on.send: Word) {
+pub view Sender(wants_focus: Bool, is_strip: Bool, on.send: Word) {
   var typed = ""
   var complaint: Text? = none
 
@@ -45,16 +45,19 @@ pub view Sender(wants_focus: Bool, on.send: Word) {
       </div>
       <p id="complaint" role="alert">{@complaint else ""}</p>
     </form>
-    <RecentWords on.pick={on.send(value)}/>
+    if not is_strip { <RecentWords on.pick={on.send(value)}/> }
   </section>
+
+  // A strip has no room for these, so they get a paper of their own.
+  if is_strip { <RecentWords is_apart={true} on.pick={on.send(value)}/> }
 }
 
-view RecentWords(on.pick: Word) {
+view RecentWords(is_apart: Bool = false, on.pick: Word) {
   words = game.logbook.sent.reversed().filter_map(text => Word.of(text))
 
   if words.is_empty() { return }
 
-  <p class="recent">
+  <p class="recent" class.paper={is_apart}>
     "Send again:"
     for word in words[..min(words.size, most_recent_words)] {
       <button class="link" on.click={on.pick(word)}>{word.upper_ascii()}</button>

@@ -9,3 +9,5 @@ p { display: none; margin: 0 0 4px; font-size: 0.9rem; line-height: 1.2 }
 @media (max-width: 900px) and (orientation: portrait) {
   p { display: flex }
 }
+
+:global(.sideways) p { display: flex; margin: 0 }

@@ -1,5 +1,5 @@
-// On an upright phone the field can hide the desks and the slip, so this repeats what they say just
-// above it. It's empty during a flight, which needs the room, and a screen reader skips it.
+// On a phone the field can hide the desks and the slip, so this repeats what they say next to it.
+// It's empty during a flight, which needs the room, and a screen reader skips it.
 import ../game
 import ./slip { outcome }
 

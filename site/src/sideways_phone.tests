@@ -1,0 +1,228 @@
+// The strip along the bottom of a phone that's on its side.
+import test_tabs { BoundingBox, BrowserTab, becomes_true, css, role, wait }
+import ./building/shift { Shift, day_shifts }
+import ./playing { Device, field, is_within, launch, open_on, open_sized, verdict }
+
+with test_tabs
+
+data Phone { tab: BrowserTab, window: BoundingBox }
+
+// These are the corners of the range of phones, and three common ones inside it.
+const sizes = [(568, 280), (568, 430), (932, 280), (932, 430), (568, 320), (740, 280), (844, 390)]
+
+fn open_phone(width: Int, height: Int, address: Str) -> Phone {
+  tab = open_sized(width, height, is_touched: true, address: address)
+  tab.set_frame_rate(5)
+  Phone { tab, window: BoundingBox { x: 0.0, y: 0.0, width: F64(width), height: F64(height) } }
+}
+
+fn Phone.strip(self) -> BoundingBox { @tab.bounding_box(css(".sender")) }
+
+// A page scrolls by whole pixels, so its end can be a fraction of one out.
+fn Phone.expect_strip(self) {
+  strip = @strip()
+  expect (strip.y + strip.height - @window.height).abs() < 1.0 and strip.width == @window.width
+  for key in @tab.bounding_boxes(css("#word, .keys button")) {
+    expect is_within(key, strip) and is_within(key, @window)
+  }
+
+  expect not @tab.overflows_horizontally(css("html"))
+}
+
+fn Phone.strip_says(self, text: Str) -> Bool {
+  part = @tab.bounding_box(css(".sender :is(b, p)", text: text))
+  is_within(part, @strip())
+    and is_within(part, @window)
+    and not part.overlaps(@tab.bounding_box(css(".keys")))
+}
+
+fn Phone.are_clear(self, selector: Str) -> List<Bool> {
+  strip = @strip()
+  @tab.bounding_boxes(css(selector))
+    .map(part => is_within(part, @window) and not part.overlaps(strip))
+}
+
+fn Phone.scroll(self, distance: F64) { @tab.scroll_by(css("html"), 0.0, distance) }
+
+// The bare event leaves the page where it is.
+fn Phone.land(self) {
+  @tab.fire_event("Skip ahead", "click")
+  wait(400ms)
+}
+
+fn Phone.send_and_wait(self, word: Str) {
+  @tab.type(field, word)
+  @tab.tap("Send")
+  expect not @tab.is_focused(field)
+  expect becomes_true(30s, () => verdict(@tab) != "")
+  wait(400ms)
+}
+
+test "floor 12 opens with the field, Send and the wanted words in view, and no keyboard" {
+  (width, height) = each((844, 390), (568, 320), (740, 280), (932, 430))
+  phone = open_phone(width, height, "/?floor=12")
+  phone.expect_strip()
+  for word in ["HIPS", "SUNG", "POND", "STAR"] { expect phone.strip_says(word) }
+  expect not phone.tab.is_focused(field)
+}
+
+test "at 667 by 375, the strip stays put on night 1, and Hint can be scrolled clear of it" {
+  phone = open_phone(667, 375, "/?night=1")
+  tab = phone.tab
+  expect phone.strip_says("CLUCK") and phone.strip_says("WED")
+  half_way = (tab.bounding_box(css(".office")).height - 375.0) / 2.0
+  for distance in [half_way, 2000.0] {
+    top = tab.bounding_box(css(".office")).y
+    phone.scroll(distance)
+    expect tab.bounding_box(css(".office")).y < top
+    phone.expect_strip()
+  }
+
+  expect phone.are_clear("[aria-label='Hint for Mr. Okoro']") == [true]
+  tab.tap("Hint for Mr. Okoro")
+  expect tab.is_visible("Route for Mr. Okoro")
+}
+
+test "at 844 by 390, each verdict comes to the strip, and a screen reader hears it once" {
+  set_time_limit(120s)
+  phone = open_phone(844, 390, "/?floor=12")
+  tab = phone.tab
+  for (word, outcome) in [
+    ("HOUSE", "Pop! HUASI isn’t a word here, so the canister burst."),
+    ("CHIPS", "Delivered! Mr. Okoro got HIPS."),
+  ] {
+    phone.send_and_wait(word)
+    phone.expect_strip()
+    expect phone.strip_says(outcome) and tab.name_of(css("#word")) == field
+    expect tab.count(role(:status), showing: outcome) == 1
+    expect tab.attribute(css(".sender p", text: outcome), "aria-hidden") == "true"
+  }
+
+  expect verdict(tab) == "Delivered! Mr. Okoro got HIPS. WHIPS would have done too."
+}
+
+test "at 568 by 320, a refused word stays in the field, with the reason in the strip" {
+  phone = open_phone(568, 320, "/?floor=12")
+  launch(phone.tab, "ZZZ")
+  phone.expect_strip()
+  expect phone.tab.value(field) == "ZZZ" and phone.strip_says("ZZZ isn’t in the office dictionary.")
+  expect phone.strip_says("STAR")
+
+  // A reason and a verdict together make the strip as tall as it gets.
+  phone.send_and_wait("house")
+  launch(phone.tab, "wwwwww")
+  phone.expect_strip()
+  expect phone.strip_says("WWWWWW isn’t in the office dictionary.")
+  expect phone.strip_says("Pop! HUASI isn’t a word here, so the canister burst.")
+}
+
+test "every floor and night opens with the strip, and ends with its last verdict there" {
+  set_time_limit(4m)
+  (width, height) = each((568, 280), (932, 430))
+  phone = open_phone(width, height, "/?floor=1")
+  for shift in day_shifts() + [Shift.night(1), Shift.night(2), Shift.night(3)] {
+    orders = shift.floor().puzzle.orders
+    phone.expect_strip()
+    for order in orders { expect phone.strip_says(order.wanted.upper_ascii()) }
+    for order in orders {
+      launch(phone.tab, order.sample)
+      phone.land()
+    }
+
+    phone.expect_strip()
+    outcome = phone.tab.texts(css(".outcome")).join("")
+    expect verdict(phone.tab).starts_with(outcome) and phone.strip_says(outcome)
+    expect phone.are_clear(".finished a") == [true]
+    phone.tab.tap(css(".finished a"))
+  }
+}
+
+test "everything can be scrolled clear of the strip, which stays put" {
+  set_time_limit(4m)
+  (width, height) = sizes[each(0..sizes.size)]
+  phone = open_phone(width, height, "/?floor=12")
+  sent = `"sent":["frozen","valley","closer","clever","struck","bright","health"]`
+  logbook = `{"hinted_desks":[0,1,2,3],` + sent + "}"
+  phone.tab.store(:local, "meddling-tubes", `{"logbooks":{"Floor 12":` + logbook + "}}")
+  launch(phone.tab, "wrong")
+  phone.land()
+  launch(phone.tab, "two words")
+
+  parts = ".machine, .wall, .orders li, .orders button, .slip li, .slip p, .recent button"
+  var were_clear = List.filled(phone.tab.count(css(parts)), false)
+  expect phone.tab.count(css(".recent button")) == 7
+  phone.scroll(-2000.0)
+  for _ in 0..12 {
+    phone.expect_strip()
+    for i, is_clear in phone.are_clear(parts) {
+      if is_clear { were_clear[i] = true }
+    }
+
+    phone.scroll(60.0)
+  }
+
+  expect not were_clear.has(false)
+  phone.tab.tap("HEALTH")
+  expect phone.tab.texts(css(".slip .word")).first() == "HEALTH"
+}
+
+// The floors whose maze leaves less than the strip's 44 pixels were worked out by hand.
+data Screen { width: Int, height: Int, crowded_floors: List<Int> }
+
+const screens = [
+  Screen { width: 844, height: 390, crowded_floors: [] },
+  Screen { width: 932, height: 430, crowded_floors: [] },
+  Screen { width: 568, height: 320, crowded_floors: [2] },
+  Screen { width: 568, height: 280, crowded_floors: [2, 5, 7, 8] },
+  Screen { width: 844, height: 383, crowded_floors: [1, 2, 5, 6, 7, 8, 9, 10, 11, 12] },
+  Screen { width: 740, height: 280, crowded_floors: [1, 2, 3, 4, 5, 6, 7, 8, 9, 10, 11, 12] },
+]
+
+test "a flight is in full view, and the strip gives way only where both can't fit" {
+  set_time_limit(4m)
+  screen = screens[each(0..screens.size)]
+  phone = open_phone(screen.width, screen.height, "/?floor=1")
+  for shift in day_shifts() {
+    if shift != :day(1) { phone.tab.click("Up a floor") }
+
+    // The page comes to the maze from above on one floor, and from below on the next.
+    phone.scroll(if shift.number() % 2 == 0 { 2000.0 } else { -2000.0 })
+    launch(phone.tab, shift.floor().puzzle.orders[0].sample)
+    expect not phone.are_clear(".inlet, .machine, .wall, .tile").has(false)
+    if screen.crowded_floors.has(shift.number()) {
+      expect phone.strip().y >= phone.window.height
+    } else {
+      phone.expect_strip()
+    }
+
+    phone.land()
+    phone.expect_strip()
+  }
+}
+
+// These are a station's widths on floors 1, 3 and 12, in pixels, from before there was a strip.
+test "the signs on a sideways phone are no smaller than they've been" {
+  set_time_limit(120s)
+  (width, height, widths) = each(
+    (568, 320, [62.2, 53.7, 47.1]),
+    (740, 280, [72.9, 70.5, 55.4]),
+    (844, 390, [90.4, 80.7, 68.7]),
+    (932, 430, [90.4, 89.3, 68.7]),
+  )
+  phone = open_phone(width, height, "/")
+  for i, floor in [1, 3, 12] {
+    phone.tab.visit("/?floor={floor}")
+    expect phone.tab.bounding_boxes(css(".casing"))[0].width >= widths[i]
+    launch(phone.tab, "house")
+    expect phone.tab.bounding_boxes(css(".casing"))[0].width >= widths[i]
+  }
+}
+
+test "no other device has the strip, and nor has a laptop's window that's as small" {
+  set_time_limit(120s)
+  device = each(Device.all)
+  tab = open_on(device, "/")
+  expect (tab.count(css(".sideways")) == 1) == (device == :phone_on_its_side)
+  tab.resize(844, 390)
+  expect (tab.count(css(".sideways")) == 1) == device.is_touched
+}
