@@ -172,11 +172,15 @@ body, .office { background: var(--wood) }
   --maze-height: min(340px, 100dvh - 6px, (100vw - 20px) / var(--picture-ratio));
   --room-below: calc(100dvh - var(--maze-height));
   --strip-bottom: 0px;
+  --notepad-height: min(11rem, 52dvh);
   flex-flow: row wrap;
 }
 
 /* A flight comes first. If the strip is short of room by any amount, it's let go off the screen. */
-.sideways > .in-flight { --strip-bottom: min(0px, (var(--room-below) - var(--strip-height)) * 1000) }
+.sideways > .in-flight {
+  --strip-bottom: min(0px, (var(--room-below) - var(--strip-height)) * 1000);
+  --notepad-height: var(--strip-height);
+}
 
 .sideways .stage { flex-basis: 100% }
 
@@ -192,11 +196,10 @@ body, .office { background: var(--wood) }
 .sideways .counter > .orders { flex-basis: 40%; margin-right: 0 }
 .sideways .counter > .slip { flex-basis: 40% }
 .sideways .counter > .recent { order: 1 }
-.sideways .counter > .notepad { position: static; order: 1 }
 
-.sideways .counter > .sender {
+.sideways .counter > :is(.sender, .notepad) {
   position: sticky;
-  bottom: var(--strip-bottom);
+  inset: auto 0 var(--strip-bottom);
   z-index: 2;
   order: 2;
   min-height: var(--strip-height);
@@ -205,5 +208,10 @@ body, .office { background: var(--wood) }
   box-shadow: 0 -2px var(--brass-dark);
 }
 
+/* An open notepad takes the strip's place, and the strip waits just before it. */
+.sideways .counter > .notepad { max-height: var(--notepad-height) }
+.sideways .counter:has(> .notepad) > .sender { position: relative; inset: auto; z-index: auto }
+
 /* Whatever gets the focus is scrolled clear of the strip, even one that has a complaint in it. */
 .sideways :is(.machine, .orders button, .slip button, .recent button) { scroll-margin-bottom: 5rem }
+.sideways:has(.notepad) .machine { scroll-margin-block: 1.5rem calc(var(--notepad-height) + 1rem) }

@@ -74,8 +74,29 @@ test "at 320 by 568, a note is in view with its station, and twelve leave a flig
   }
 }
 
+test "at 844 by 390, a notepad takes the strip's place until it's closed" {
+  phone = open_screen(844, 390, true, "/?floor=12")
+  tab = phone.tab
+  for (number, note, sentence) in [
+    (1, "CHIPS", "From here, CHIPS reaches Mr. Okoro as HIPS."),
+    (12, "RATS", "From here, RATS reaches Ms. Voss as STAR."),
+  ] {
+    tab.tap(machine(number))
+    write(tab, note)
+    expect sentences(tab) == [sentence]
+    phone.expect_together()
+    expect not tab.bounding_box(css(".sender")).overlaps(phone.window)
+  }
+
+  tab.tap("Close")
+  expect tab.count(css(".notepad")) == 0
+  expect tab.bounding_boxes(css("#word, .keys button")).all(key => is_within(key, phone.window))
+  phone.expect_clear("#machine-11")
+}
+
 const screens = [
   (320, 568, true), (320, 800, true), (390, 568, true), (390, 800, true), (375, 667, true),
+  (568, 280, true), (932, 280, true), (932, 430, true),
   (1280, 720, false), (1366, 650, false), (1024, 640, false),
 ]
 
@@ -104,7 +125,7 @@ test "on phones and laptops, each machine is in view with its field and newest s
 }
 
 test "a new note is brought into view, after scrolling away and down the list" {
-  (width, height, is_touched) = each((320, 568, true), (1280, 720, false))
+  (width, height, is_touched) = each((320, 568, true), (568, 280, true), (1280, 720, false))
   screen = open_screen(width, height, is_touched, "/?floor=12")
   screen.choose(1)
   for note in ["bag", "big", "chips", "wrong"] { write(screen.tab, note) }
@@ -132,10 +153,32 @@ test "on every device, a note's flight is in full view, even if a notepad is ope
   expect tab.count(css(".letters")) == 1
   screen.expect_clear(".inlet, .machine, .wall, .tile")
 
-  // A phone on its side hasn't the height for both.
+  // This phone hasn't the height for both the flight and a notepad.
   if device != :phone_on_its_side { screen.expect_together() }
   expect becomes_true(30s, () => verdict(tab) != "")
   wait(400ms)
-  if device != :phone_on_its_side { screen.expect_together() }
+  screen.expect_together()
   expect is_within(tab.bounding_box(css("#note")), screen.window)
+}
+
+test "a sideways phone that has room for the strip in mid-flight has room for a notepad too" {
+  set_time_limit(120s)
+  (width, height) = each((568, 280), (844, 390))
+  screen = open_screen(width, height, true, "/?floor=12")
+  tab = screen.tab
+  launch(tab, "chips")
+  screen.choose(1)
+
+  // The last of these has the longest kind of sentence, and both Send and Erase.
+  for note in ["b?g", "house", "chips", "slips"] {
+    write(tab, note)
+    screen.expect_clear(".inlet, .machine, .wall, .tile")
+  }
+
+  expect sentences(tab)[0] == "From here, SLIPS reaches Mr. Okoro as SLIP, not HIPS."
+  screen.expect_together()
+  write(tab, "fifth")
+  screen.expect_clear(".inlet, .machine, .wall, .tile")
+  expect is_within(tab.bounding_box(css("#note-complaint")), screen.window)
+  expect tab.count(css(".letters")) == 1
 }

@@ -54,3 +54,34 @@ li button:first-of-type { margin-inline-start: auto }
   .sentence { order: 1; width: 100%; margin: -3px 0 3px }
   :global(.in-flight) #rule { overflow: hidden; text-overflow: ellipsis; white-space: nowrap }
 }
+
+/* A phone on its side has more width than height, so the rule and the field share a row. */
+:global(.sideways) .notepad {
+  display: grid;
+  grid-template:
+    "rule form close" auto
+    "complaint complaint complaint" auto
+    "notes notes notes" minmax(0, auto) / minmax(0, 1fr) auto auto;
+  column-gap: 8px;
+  align-items: center;
+  padding-block: 0;
+  font-size: 0.9rem;
+}
+
+:global(.sideways) header { display: contents }
+:global(.sideways) header button { grid-area: close }
+:global(.sideways) #rule { grid-area: rule; padding-block: 3px }
+:global(.sideways) form { grid-area: form; margin: 4px 0 }
+:global(.sideways) input { flex: none; width: 6.75rem; padding-inline: 6px }
+:global(.sideways) #note-complaint { grid-area: complaint }
+:global(.sideways) :is(ul, .blank) { grid-area: notes; max-height: 100% }
+:global(.sideways) .blank { padding-block: 3px }
+
+/* A flight leaves room for that row alone, so the newest note, or a complaint, gets the rule's place. */
+:global(.sideways .in-flight) .notepad { grid-template: "notes form close" 100% / minmax(0, 1fr) auto auto }
+:global(.sideways .in-flight) :is(#rule, li:has(.sentence) b) { display: none }
+:global(.sideways .in-flight) label { position: absolute; clip-path: inset(50%); width: 1px; height: 1px; overflow: hidden }
+:global(.sideways .in-flight) #note-complaint { grid-area: notes }
+:global(.sideways .in-flight) .notepad:has([aria-invalid="true"]) :is(ul, .blank) { visibility: hidden }
+:global(.sideways .in-flight) li { min-height: var(--strip-height); border: 0; font-size: 0.8rem }
+:global(.sideways .in-flight) .jotting { min-width: 0 }
