@@ -46,8 +46,14 @@ task follow_window {
   loop {
     await Window.wait_for(["resize"])
     @layout = layout_for_window()
-    @is_sideways = is_phone_on_its_side()
+    if @is_sideways != is_phone_on_its_side() { turn_phone() }
   }
+}
+
+// A turn moves everything on the page, so a flight or a notepad's machine is brought back into view.
+fn turn_phone() {
+  @is_sideways = not @is_sideways
+  if game.is_flying { Window.scroll_into_view("board") } else { show_notepad() }
 }
 
 // On a touch screen, a field with the focus brings up a keyboard, which hides the tubes.

@@ -1,7 +1,7 @@
 // The strip along the bottom of a phone that's on its side.
 import test_tabs { BoundingBox, BrowserTab, becomes_true, css, role, wait }
 import ./building/shift { Shift, day_shifts }
-import ./playing { Device, field, is_within, launch, open_on, open_sized, verdict }
+import ./playing { Device, field, is_within, launch, machine, open_on, open_sized, verdict, write }
 
 with test_tabs
 
@@ -225,4 +225,57 @@ test "no other device has the strip, and nor has a laptop's window that's as sma
   expect (tab.count(css(".sideways")) == 1) == (device == :phone_on_its_side)
   tab.resize(844, 390)
   expect (tab.count(css(".sideways")) == 1) == device.is_touched
+}
+
+fn expect_uncovered(tab: BrowserTab, width: Int, height: Int, selector: Str) {
+  window = BoundingBox { x: 0.0, y: 0.0, width: F64(width), height: F64(height) }
+  covers = tab.bounding_boxes(css(".sender, .notepad"))
+  for part in tab.bounding_boxes(css(selector)) {
+    expect is_within(part, window) and not covers.any(cover => cover.overlaps(part))
+  }
+}
+
+test "turning the phone either way keeps what's typed, and leaves a notepad open" {
+  phone = open_phone(844, 390, "/?floor=6")
+  tab = phone.tab
+  tab.resize(390, 844)
+  tab.type(field, "STR")
+  tab.resize(844, 390)
+  phone.expect_strip()
+  expect tab.value(field) == "STR"
+
+  tab.tap("Machine 3, clip first")
+  tab.type("Word going in", "HA")
+  for (width, height) in [(390, 844), (844, 390), (390, 844)] {
+    tab.resize(width, height)
+    expect tab.is_visible("Notepad for machine 3") and tab.value("Word going in") == "HA"
+  }
+
+  tab.tap("Close")
+  expect tab.value(field) == "STR"
+}
+
+test "after a turn either way, the chosen machine is brought into view" {
+  set_time_limit(120s)
+  tab = open_phone(568, 320, "/?floor=12").tab
+  tab.tap(machine(each(1, 3, 12)))
+  for note in ["bag", "sprang", "drawer", "strip"] { write(tab, note) }
+  for (width, height) in [(320, 568), (568, 320)] {
+    tab.scroll_by(css("html"), 0.0, 2000.0)
+    tab.resize(width, height)
+    wait(400ms)
+    expect_uncovered(tab, width, height, ".machine[aria-expanded=true]")
+  }
+}
+
+test "after a turn either way, a flight is still in full view" {
+  set_time_limit(120s)
+  (long, short) = each((844, 390), (740, 280))
+  tab = open_phone(long, short, "/?floor=12").tab
+  launch(tab, "chips")
+  for (width, height) in [(390, 740), (long, short)] {
+    tab.resize(width, height)
+    wait(400ms)
+    expect_uncovered(tab, width, height, ".inlet, .machine, .wall, .tile:not(.meddled)")
+  }
 }
