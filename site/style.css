@@ -205,7 +205,7 @@ body, .office { background: var(--wood) }
   min-height: var(--strip-height);
   margin-inline: 0;
   border-radius: 0;
-  box-shadow: 0 -2px var(--brass-dark);
+  box-shadow: inset 0 2px var(--brass-dark);
 }
 
 /* An open notepad takes the strip's place, and the strip waits just before it. */

@@ -279,3 +279,17 @@ test "after a turn either way, a flight is still in full view" {
     expect_uncovered(tab, width, height, ".inlet, .machine, .wall, .tile:not(.meddled)")
   }
 }
+
+test "whatever Tab goes to is clear of the strip" {
+  phone = open_phone(568, 280, "/?floor=12")
+  phone.tab.tap(machine(1))
+  phone.tab.press("escape")
+
+  // That's twelve machines, and then four Hints.
+  for _ in 0..16 {
+    expect phone.are_clear(":focus") == [true]
+    phone.tab.press("tab")
+  }
+
+  expect phone.tab.is_focused(field)
+}
