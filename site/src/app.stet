@@ -50,7 +50,7 @@ task follow_window {
   }
 }
 
-// A turn moves everything on the page, so a flight or a notepad's machine is brought back into view.
+// A turn moves everything on the page, so this scrolls back to a flight or to the chosen machine.
 fn turn_phone() {
   @is_sideways = not @is_sideways
   if game.is_flying { Window.scroll_into_view("board") } else { show_notepad() }
