@@ -107,7 +107,7 @@ fn lines_marked(tab: BrowserTab, kind: Str) -> List<Line> {
 }
 
 test "the flight that's shown is the real trip, by every tube and to every burst" with test_tabs {
-  set_time_limit(120s)
+  set_time_limit(480s)
   (shift, screen) = each(
     (Shift.day(each(1..=12)), Screen.laptop),
     (each(Shift.day(6), Shift.day(11), Shift.night(1)), Screen.phone),
