@@ -80,3 +80,8 @@ pub fn notes(tab: BrowserTab) -> List<Text> {
 }
 
 pub fn sentences(tab: BrowserTab) -> List<Text> { tab.texts(css("#notes .sentence")) }
+
+// This presses the keys wherever the focus is, as someone does who hasn't clicked a field.
+pub fn press_keys(tab: BrowserTab, letters: Str) {
+  for letter in letters.chars { tab.press("{letter}") }
+}
