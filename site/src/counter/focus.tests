@@ -1,6 +1,8 @@
 // Where the keys go after a button has been pressed.
+import json
 import test_tabs { BrowserTab, becomes_true, css, wait }
-import ../playing { open_sized, orders, press_keys, verdict }
+import ../playing { Device, field, launch, open_on, open_sized, orders, press_keys, slip, verdict }
+import ../saved_game { Progress }
 
 with test_tabs
 
@@ -70,4 +72,81 @@ test "the next word can be typed after Skip ahead, and Hint can be pressed twice
   wait(1s)
   tab.press("enter")
   expect hints(tab) == ["Try WRO _ _"]
+}
+
+type Press = click | tap | enter | space | slide_off
+
+fn press(tab: BrowserTab, how: Press, target: Str) {
+  match how {
+    :click => tab.click(target)
+    :tap => tab.tap(target)
+    :enter | :space => tab.press_in(target, how.name)
+
+    // This player thinks better of it, and lets go of the mouse's button somewhere else.
+    :slide_off => {
+      tab.hover(target)
+      tab.pointer_down()
+      tab.hover(css(".orders h2"))
+      tab.pointer_up()
+    }
+  }
+}
+
+fn hints_charged(tab: BrowserTab) -> Int {
+  saved = json.decode<Progress>(tab.stored(:local, "meddling-tubes") else "\{}")
+  saved.logbook_for(:day(1)).total_hints()
+}
+
+// Three presses of Hint use it up, and the last one disables it under the pointer.
+const buttons: List<Text> = [
+  "Hint for Miss Pym",
+  "Route for Mr. Okoro",
+  "Hint for Miss Pym",
+  "Send",
+  "HOUSE",
+  "Skip ahead",
+  "Hint for Miss Pym",
+]
+
+test "however a button is pressed, the word that's typed next is sent, and costs no star" {
+  set_time_limit(120s)
+  (device, how) = (each(Device.laptop, Device.tablet), each(Press.all))
+  tab = open_on(device, "/?floor=1")
+  tab.set_frame_rate(2)
+  tab.store(
+    :local,
+    "meddling-tubes",
+    `{"logbooks":{"Floor 1":{"hinted_desks":[1],"sent":["house"]}}}`,
+  )
+  var hints_asked = 1
+  for i, button in buttons {
+    if button == "Skip ahead" { launch(tab, "house") }
+    tab.focus(css("#board"))
+    press(tab, how, button)
+    if button.starts_with("Hint") and how != :slide_off { hints_asked += 1 }
+    wait(1s)
+
+    // The field takes the focus for a mouse's click, and never for a key or on a touch screen.
+    expect tab.is_focused(field) == (how == :click and not device.is_touched)
+
+    word = ["pots", "mouse"][i % 2]
+    enter(tab, word)
+    expect hints_charged(tab) == hints_asked and slip(tab) == "you sent | {word.upper_ascii()}"
+    await_landing(tab)
+  }
+}
+
+test "once a pointer has been on Hint, Enter takes no hint, even with the word typed beforehand" {
+  set_time_limit(120s)
+  (device, how) =
+    (each(Device.laptop, Device.tablet), each(Press.click, Press.tap, Press.slide_off))
+  tab = open_on(device, "/?floor=1")
+  tab.type(field, "train")
+  press(tab, how, "Hint for Miss Pym")
+  wait(1s)
+
+  // A touch screen puts its keyboard away, so that the route can be seen.
+  expect tab.is_focused(field) != device.is_touched
+  tab.press("enter")
+  expect hints_charged(tab) == if how == :slide_off { 0 } else { 1 }
 }
