@@ -1,5 +1,6 @@
 import widgets/dialog
 import widgets/tooltips
+import ./counter/focus
 import ./counter/notepad { Notepad }
 import ./counter/orders { Orders }
 import ./counter/sender { Sender }
@@ -56,30 +57,27 @@ fn turn_phone() {
   if game.is_flying { Window.scroll_into_view("board") } else { show_notepad() }
 }
 
-// On a touch screen, a field with the focus brings up a keyboard, which hides the tubes.
-var has_touch_keyboard = Window.matches_media("(pointer: coarse)")
-
 fn send(word: Word) {
   pencil.shut_notepad()
   game.send(word)
-  if @has_touch_keyboard { Window.focus("board") }
+  if focus.has_touch_keyboard { Window.focus("board") }
   Window.scroll_into_view("board")
 }
 
 // The button that was pressed goes with the notepad, so a mouse gets the field back.
 fn send_note(word: Word) {
-  if not @has_touch_keyboard { Window.focus("word") }
+  if not focus.has_touch_keyboard { Window.focus("word") }
   send(word)
 }
 
 fn open_notepad(machine: Size) {
   pencil.open_notepad(machine)
-  Window.focus(if @has_touch_keyboard { "notepad" } else { "note" })
+  Window.focus(if focus.has_touch_keyboard { "notepad" } else { "note" })
   show_notepad()
 }
 
 fn show_new_note() {
-  if @has_touch_keyboard { Window.focus("notepad") }
+  if focus.has_touch_keyboard { Window.focus("notepad") }
   Window.scroll("notes", 0, 0)
   show_notepad()
 }
@@ -113,7 +111,12 @@ task show_desks_on_landing {
 view Page() {
   corner = @layout.far_corner(game.floor.plan)
 
-  <div class="office light" class.sideways={@is_sideways} on.keydown.escape={close_notepad()}>
+  <div
+    class="office light"
+    class.sideways={@is_sideways}
+    on.keydown={focus.catch_letter(event, if pencil.chosen_machine is none { "word" } else { "note" })}
+    on.keydown.escape={close_notepad()}
+  >
     <title>"{game.shift.name()} · The Meddling Message Tubes"</title>
     <Masthead/>
     <main
@@ -132,7 +135,7 @@ view Page() {
       <div class="counter">
         <Orders/>
         <Sender
-          wants_focus={not @has_touch_keyboard}
+          wants_focus={not focus.has_touch_keyboard}
           is_strip={@is_sideways}
           on.send={send(value)}
         />

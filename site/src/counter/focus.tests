@@ -1,7 +1,9 @@
 // Where the keys go after a button has been pressed.
 import json
 import test_tabs { BrowserTab, becomes_true, css, wait }
-import ../playing { Device, field, launch, open_on, open_sized, orders, press_keys, slip, verdict }
+import ../playing {
+  Device, field, launch, machine, notes, open_on, open_sized, orders, press_keys, slip, verdict,
+}
 import ../saved_game { Progress }
 
 with test_tabs
@@ -149,4 +151,40 @@ test "once a pointer has been on Hint, Enter takes no hint, even with the word t
   expect tab.is_focused(field) != device.is_touched
   tab.press("enter")
   expect hints_charged(tab) == if how == :slide_off { 0 } else { 1 }
+}
+
+test "a word can still be typed when Skip ahead finishes the floor, and the way on has the focus" {
+  tab = open_with_mouse(1280, 720, "/?floor=1")
+  for word in ["rats", "train"] {
+    enter(tab, word)
+    tab.click("Skip ahead")
+  }
+
+  expect tab.is_focused("Up to floor 2")
+  enter(tab, "brain")
+  expect slip(tab) == "you sent | BRAIN"
+}
+
+test "stray letters go to an open notepad, but a click on Hint still leads to the field" {
+  tab = open_with_mouse(1280, 720, "/?floor=1")
+  tab.click(machine(2))
+  tab.focus("Hint for Miss Pym")
+  tab.press("ctrl+c")
+  expect tab.is_focused("Hint for Miss Pym")
+  enter(tab, "rats")
+  expect notes(tab) == ["RATS ticked"] and hints(tab).is_empty()
+
+  tab.click("Hint for Miss Pym")
+  enter(tab, "train")
+  expect slip(tab) == "you sent | TRAIN"
+}
+
+test "giving the field the focus doesn't scroll the page" {
+  tab = open_with_mouse(960, 400, "/?floor=12")
+  tab.scroll_by(css("html"), 0.0, -2000.0)
+  tab.scroll_by(css("html"), 0.0, tab.bounding_box("Hint for Mr. Okoro").y - 370.0)
+  board = tab.bounding_box(css(".board"))
+  expect tab.bounding_box(field).y + tab.bounding_box(field).height > 400.0
+  tab.click("Hint for Mr. Okoro")
+  expect tab.is_focused(field) and tab.bounding_box(css(".board")) == board
 }

@@ -2,6 +2,7 @@
 import ../game
 import ../rules/logbook { most_stars }
 import ../rules/puzzle { Order }
+import ./focus
 import ./stars { Stars }
 
 pub view Orders() {
@@ -49,7 +50,10 @@ view RouteButton(desk: Size) {
     aria-label="Route for {game.clerk(desk).title}"
     aria-pressed={game.marked_desk == desk}
     data-tip="Mark this order’s route on the tubes. It’s free."
-    on.click={game.choose_route(desk)}
+    on.click={
+      game.choose_route(desk)
+      focus.return_to_field(event)
+    }
   >
     "Route"
   </button>
@@ -61,7 +65,11 @@ view HintButton(desk: Size, is_spent: Bool) {
     aria-label="Hint for {game.clerk(desk).title}"
     data-tip="Each hint costs one of this order’s {most_stars} stars."
     disabled={game.is_flying or is_spent}
-    on.click={game.press_hint(desk, event.time_stamp)}
+    on.mousedown={focus.keep_off_button(event)}
+    on.click={
+      game.press_hint(desk, event.time_stamp)
+      focus.return_to_field(event)
+    }
   >
     "Hint"
   </button>

@@ -1,6 +1,7 @@
 // The form that a word is sent from.
 import ../game
 import ../rules/dictionary { Word }
+import ./focus
 import ./ticker { Ticker }
 import ./typing { read_typed }
 
@@ -41,7 +42,7 @@ pub view Sender(wants_focus: Bool, is_strip: Bool, on.send: Word) {
           spellcheck="false"
           enterkeyhint="send"
         />
-        <button class="brass">"Send"</button>
+        <button class="brass" on.click={focus.return_to_field(event)}>"Send"</button>
       </div>
       <p id="complaint" role="alert">{@complaint else ""}</p>
     </form>
@@ -60,7 +61,7 @@ view RecentWords(is_apart: Bool = false, on.pick: Word) {
   <p class="recent" class.paper={is_apart}>
     "Send again:"
     for word in words[..min(words.size, most_recent_words)] {
-      <button class="link" on.click={on.pick(word)}>{word.upper_ascii()}</button>
+      <button class="link" on.click={on.pick(word); focus.return_to_field(event)}>{word.upper_ascii()}</button>
     }
   </p>
 }

@@ -3,13 +3,14 @@ import ../game
 import ../rules/dictionary { Word }
 import ../rules/maze { Stop, Trip }
 import ../wording
+import ./focus
 
 pub view Slip() {
   <section class="paper slip" tabindex="-1">
     <header>
       <h2>"Tracking slip"</h2>
       if game.is_flying {
-        <button class="link" on.click={game.skip_ahead()}>"Skip ahead"</button>
+        <button class="link" on.click={game.skip_ahead(); focus.return_to_field(event)}>"Skip ahead"</button>
       }
     </header>
     if game.trip is some(trip) {
