@@ -1,6 +1,6 @@
-import test_tabs { BrowserTab, css, open_tab, wait }
+import test_tabs { BoundingBox, BrowserTab, css, open_tab, wait }
 import ./building/floors { day_floors }
-import ./playing { field, launch, open_muted, orders, play, slip }
+import ./playing { field, is_within, launch, open_muted, open_sized, orders, play, slip }
 
 with test_tabs
 
@@ -122,4 +122,29 @@ test "a shared link gives a friend the same puzzle, whatever either has played" 
   expect indicator(friends) == "Night 999999998 Foreign Sales"
   expect friends.texts(css(".room .wanted")) == ["BILLS", "ILL", "MIME"]
   expect friends.texts(css(".stage")) == mine.texts(css(".stage"))
+}
+
+// The number has to be inside the indicator, which cuts off what it has no room for.
+fn expect_whole_lift(tab: BrowserTab, width: Int, height: Int, name: Str) {
+  window = BoundingBox { x: 0.0, y: 0.0, width: F64(width), height: F64(height) }
+  [down, shown, up] = tab.bounding_boxes(css("nav > *")) else panic("the lift has three parts")
+  expect is_within(down, window)
+    and is_within(up, window)
+    and down.width >= 36.0
+    and up.width >= 36.0
+  expect not shown.overlaps(down) and not shown.overlaps(up)
+  expect is_within(tab.bounding_box(css(".indicator b", text: name)), shown)
+  expect not tab.overflows_horizontally(css("html"))
+}
+
+test "on a small phone, a night's number and both of the lift's buttons are whole" {
+  set_time_limit(120s)
+  (width, height, night) = each((320, 568, 25), (320, 568, 999999997), (360, 640, 999999997))
+  tab = open_sized(width, height, is_touched: true, address: "/?night={night}")
+  expect_whole_lift(tab, width, height, "Night {night}")
+  if night == 25 {
+    window = BoundingBox { x: 0.0, y: 0.0, width: F64(width), height: F64(height) }
+    expect tab.texts(css(".goals b")) == ["EVER", "MESH", "SANG"]
+    expect tab.bounding_boxes(css(".goals b")).all(word => is_within(word, window))
+  }
 }
