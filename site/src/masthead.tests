@@ -1,5 +1,6 @@
 import test_tabs { BoundingBox, BrowserTab, css, open_tab, wait }
 import ./building/floors { day_floors }
+import ./building/shift { Shift, day_shifts }
 import ./playing { field, is_within, launch, open_muted, open_sized, orders, play, slip }
 
 with test_tabs
@@ -146,5 +147,24 @@ test "on a small phone, a night's number and both of the lift's buttons are whol
     window = BoundingBox { x: 0.0, y: 0.0, width: F64(width), height: F64(height) }
     expect tab.texts(css(".goals b")) == ["EVER", "MESH", "SANG"]
     expect tab.bounding_boxes(css(".goals b")).all(word => is_within(word, window))
+  }
+}
+
+// The widths are the narrowest, and those on both sides of each change in the masthead's layout.
+test "at any width, under any name, the lift is whole and the page doesn't scroll sideways" {
+  set_time_limit(4m)
+
+  // Nights in a row go through the floors' titles, and the last ones have the longest numbers.
+  shifts = each(day_shifts(), List.filled_by(12, i => Shift.night(999_999_988 + i)))
+  tab = open_sized(320, 568, is_touched: true, address: "/{shifts[0].address()}")
+  for i, shift in shifts {
+    if i > 0 { tab.click("Up a floor") }
+    for width in [1181, 1180, 761, 760, 360, 320] {
+      tab.resize(width, 568)
+      expect_whole_lift(tab, width, 568, shift.name())
+
+      // A title that doesn't fit is cut short, and doesn't spill over the buttons.
+      expect not tab.overflows_horizontally(css(".indicator"))
+    }
   }
 }
