@@ -37,6 +37,7 @@ nav, .tools { display: flex; gap: 6px; align-items: center; justify-content: cen
 }
 
 .indicator b { color: #ffc94d }
+.indicator span { overflow: hidden; text-overflow: ellipsis }
 .tools button { padding: 0 10px; border: 0; background: none; box-shadow: none; color: inherit; font-size: 1rem }
 .tools button:hover { background: #fff2 }
 :focus-visible { outline-color: var(--brass-light) }
@@ -49,6 +50,6 @@ nav, .tools { display: flex; gap: 6px; align-items: center; justify-content: cen
   header { grid-template-columns: 1fr auto; padding: 6px 10px }
   h1 { font-size: 1.05rem }
   nav { grid-area: 2 / 1 / 3 / 3 }
-  .indicator { flex: 1; width: auto }
+  .indicator { flex: 1; width: 0; min-width: 0 }
   .tools button { padding: 0 8px }
 }

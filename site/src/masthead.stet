@@ -27,7 +27,7 @@ pub view Masthead() {
         on.click={@open_tool = :directory}
       >
         <b>{game.shift.name()}</b>
-        " {game.floor.title}"
+        <span>" {game.floor.title}"</span>
       </button>
       <LiftButton to={game.shift.next()} label="Up a floor" icon={icons.chevron_up}/>
     </nav>
