@@ -66,6 +66,22 @@ test "floor 12 opens with the field, Send and the wanted words in view, and no k
   expect not phone.tab.is_focused(field)
 }
 
+test "the largest and smallest phones have the strip, and show a machine with its note" {
+  set_time_limit(120s)
+  (width, height) = each((956, 440), (533, 320), (1000, 450))
+  phone = open_phone(width, height, "/?floor=12")
+  tab = phone.tab
+  phone.expect_strip()
+  for word in ["HIPS", "SUNG", "POND", "STAR"] { expect phone.strip_says(word) }
+
+  tab.tap(machine(3))
+  write(tab, "HOPS")
+  expect_uncovered(tab, width, height, ".machine[aria-expanded=true]")
+  sentence = css(".sentence", text: "From here, HOPS reaches Mr. Okoro as HIP, not HIPS.")
+  expect is_within(tab.bounding_box(sentence), phone.window)
+  expect is_within(tab.bounding_box(css("#note")), phone.window)
+}
+
 test "at 667 by 375, the strip stays put on night 1, and Hint can be scrolled clear of it" {
   phone = open_phone(667, 375, "/?night=1")
   tab = phone.tab
