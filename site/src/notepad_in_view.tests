@@ -96,7 +96,7 @@ test "at 844 by 390, a notepad takes the strip's place until it's closed" {
 
 const screens = [
   (320, 568, true), (320, 800, true), (390, 568, true), (390, 800, true), (375, 667, true),
-  (568, 280, true), (932, 280, true), (932, 430, true),
+  (530, 280, true), (568, 280, true), (932, 280, true), (932, 430, true), (1000, 450, true),
   (1280, 720, false), (1366, 650, false), (1024, 640, false),
 ]
 
@@ -163,7 +163,7 @@ test "on every device, a note's flight is in full view, even if a notepad is ope
 
 test "a sideways phone that has room for the strip in mid-flight has room for a notepad too" {
   set_time_limit(120s)
-  (width, height) = each((568, 280), (844, 390))
+  (width, height) = each((530, 280), (568, 280), (844, 390), (1000, 450))
   screen = open_screen(width, height, true, "/?floor=12")
   tab = screen.tab
   launch(tab, "chips")

@@ -7,8 +7,11 @@ with test_tabs
 
 data Phone { tab: BrowserTab, window: BoundingBox }
 
-// These are the corners of the range of phones, and three common ones inside it.
-const sizes = [(568, 280), (568, 430), (932, 280), (932, 430), (568, 320), (740, 280), (844, 390)]
+// These are the corners of the range of phones, and some sizes inside it.
+const sizes = [
+  (530, 280), (530, 450), (1000, 280), (1000, 450),
+  (568, 280), (568, 430), (932, 280), (932, 430), (568, 320), (740, 280), (844, 390),
+]
 
 fn open_phone(width: Int, height: Int, address: Str) -> Phone {
   tab = open_sized(width, height, is_touched: true, address: address)
@@ -117,8 +120,8 @@ test "at 844 by 390, each verdict comes to the strip, and a screen reader hears 
   expect verdict(tab) == "Delivered! Mr. Okoro got HIPS. WHIPS would have done too."
 }
 
-test "at 568 by 320, a refused word stays in the field, with the reason in the strip" {
-  phone = open_phone(568, 320, "/?floor=12")
+test "on a small phone, a refused word stays in the field, with the reason in the strip" {
+  phone = open_phone(each(530, 568), 320, "/?floor=12")
   launch(phone.tab, "ZZZ")
   phone.expect_strip()
   expect phone.tab.value(field) == "ZZZ" and phone.strip_says("ZZZ isn’t in the office dictionary.")
@@ -134,7 +137,7 @@ test "at 568 by 320, a refused word stays in the field, with the reason in the s
 
 test "every floor and night opens with the strip, and ends with its last verdict there" {
   set_time_limit(4m)
-  (width, height) = each((568, 280), (932, 430))
+  (width, height) = each((530, 280), (568, 280), (932, 430), (1000, 450))
   phone = open_phone(width, height, "/?floor=1")
   for shift in day_shifts() + [Shift.night(1), Shift.night(2), Shift.night(3)] {
     orders = shift.floor().puzzle.orders
@@ -186,6 +189,8 @@ test "everything can be scrolled clear of the strip, which stays put" {
 data Screen { width: Int, height: Int, crowded_floors: List<Int> }
 
 const screens = [
+  Screen { width: 1000, height: 450, crowded_floors: [] },
+  Screen { width: 530, height: 280, crowded_floors: [2, 5, 7, 8] },
   Screen { width: 844, height: 390, crowded_floors: [] },
   Screen { width: 932, height: 430, crowded_floors: [] },
   Screen { width: 568, height: 320, crowded_floors: [2] },
@@ -220,10 +225,12 @@ test "a flight is in full view, and the strip gives way only where both can't fi
 test "the signs on a sideways phone are no smaller than they've been" {
   set_time_limit(120s)
   (width, height, widths) = each(
+    (530, 280, [57.9, 49.9, 43.9]),
     (568, 320, [62.2, 53.7, 47.1]),
     (740, 280, [72.9, 70.5, 55.4]),
     (844, 390, [90.4, 80.7, 68.7]),
     (932, 430, [90.4, 89.3, 68.7]),
+    (1000, 450, [90.4, 90.4, 68.7]),
   )
   phone = open_phone(width, height, "/")
   for i, floor in [1, 3, 12] {
@@ -231,6 +238,20 @@ test "the signs on a sideways phone are no smaller than they've been" {
     expect phone.tab.bounding_boxes(css(".casing"))[0].width >= widths[i]
     launch(phone.tab, "house")
     expect phone.tab.bounding_boxes(css(".casing"))[0].width >= widths[i]
+  }
+}
+
+test "a touch screen has the strip just from 530 to 1000 wide and up to 450 high" {
+  set_time_limit(120s)
+  tab = open_phone(844, 390, "/?floor=12").tab
+  for width in [529, 530, 567, 661, 761, 901, 933, 1000, 1001] {
+    for height in [200, 280, 431, 450, 451] {
+      tab.resize(width, height)
+      window = BoundingBox { x: 0.0, y: 0.0, width: F64(width), height: F64(height) }
+      is_phone = 530 <= width <= 1000 and height <= 450
+      expect (tab.count(css(".sideways")) == 1) == is_phone
+      if is_phone { Phone { tab, window }.expect_strip() }
+    }
   }
 }
 
@@ -297,7 +318,7 @@ test "after a turn either way, a flight is still in full view" {
 }
 
 test "whatever Tab goes to is clear of the strip" {
-  phone = open_phone(568, 280, "/?floor=12")
+  phone = open_phone(each(530, 568), 280, "/?floor=12")
   phone.tab.tap(machine(1))
   phone.tab.press("escape")
 
