@@ -39,7 +39,7 @@ var is_sideways = is_phone_on_its_side()
 // There's no least height, since in some browsers the keyboard makes the window lower.
 fn is_phone_on_its_side() -> Bool {
   Window.matches_media(
-    "(pointer: coarse) and (min-width: 568px) and (max-width: 932px) and (max-height: 430px)"
+    "(pointer: coarse) and (min-width: 530px) and (max-width: 1000px) and (max-height: 450px)"
   )
 }
 

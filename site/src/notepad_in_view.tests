@@ -124,6 +124,20 @@ test "on phones and laptops, each machine is in view with its field and newest s
   }
 }
 
+// The counter is at its tallest just over 1000 wide, where it first has three columns.
+test "in a laptop's least window, each machine is in view with its field and newest sentence" {
+  set_time_limit(120s)
+  (width, (height, hinted)) = (each(720, 1001), each((510, ""), (610, "0,0,1,1,2,2,3,3")))
+  screen = open_screen(width, height, false, "/?floor=12")
+  logbook = `{"hinted_desks":[` + hinted + "]}"
+  screen.tab.store(:local, "meddling-tubes", `{"logbooks":{"Floor 12":` + logbook + "}}")
+  for number in 1..=12 {
+    screen.choose(number)
+    write(screen.tab, "hops")
+    screen.expect_together()
+  }
+}
+
 test "a new note is brought into view, after scrolling away and down the list" {
   (width, height, is_touched) = each((320, 568, true), (568, 280, true), (1280, 720, false))
   screen = open_screen(width, height, is_touched, "/?floor=12")
