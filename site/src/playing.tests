@@ -40,6 +40,14 @@ pub fn is_within(inner: BoundingBox, outer: BoundingBox) -> Bool {
     and outer.y <= inner.y <= outer.y + outer.height - inner.height
 }
 
+pub fn expect_uncovered(tab: BrowserTab, width: Int, height: Int, selector: Str) {
+  window = BoundingBox { x: 0.0, y: 0.0, width: F64(width), height: F64(height) }
+  covers = tab.bounding_boxes(css(".sender, .notepad"))
+  for part in tab.bounding_boxes(css(selector)) {
+    expect is_within(part, window) and not covers.any(cover => cover.overlaps(part))
+  }
+}
+
 pub fn launch(tab: BrowserTab, word: Str) {
   tab.type(field, word)
   tab.press("enter")

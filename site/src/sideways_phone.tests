@@ -1,7 +1,7 @@
 // The strip along the bottom of a phone that's on its side.
 import test_tabs { BoundingBox, BrowserTab, becomes_true, css, role, wait }
 import ./building/shift { Shift, day_shifts }
-import ./playing { Device, field, is_within, launch, machine, open_on, open_sized, verdict, write }
+import ./playing { Device, expect_uncovered, field, is_within, launch, machine, open_on, open_sized, verdict, write }
 
 with test_tabs
 
@@ -262,14 +262,6 @@ test "no other device has the strip, and nor has a laptop's window that's as sma
   expect (tab.count(css(".sideways")) == 1) == (device == :phone_on_its_side)
   tab.resize(844, 390)
   expect (tab.count(css(".sideways")) == 1) == device.is_touched
-}
-
-fn expect_uncovered(tab: BrowserTab, width: Int, height: Int, selector: Str) {
-  window = BoundingBox { x: 0.0, y: 0.0, width: F64(width), height: F64(height) }
-  covers = tab.bounding_boxes(css(".sender, .notepad"))
-  for part in tab.bounding_boxes(css(selector)) {
-    expect is_within(part, window) and not covers.any(cover => cover.overlaps(part))
-  }
 }
 
 test "turning the phone either way keeps what's typed, and leaves a notepad open" {
