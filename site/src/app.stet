@@ -43,18 +43,21 @@ fn is_phone_on_its_side() -> Bool {
   )
 }
 
+// A new size moves everything on the page, so this scrolls back to a flight, or after a phone's
+// turn to the chosen machine.
 task follow_window {
   loop {
     await Window.wait_for(["resize"])
+    was_sideways = @is_sideways
     @layout = layout_for_window()
-    if @is_sideways != is_phone_on_its_side() { turn_phone() }
+    @is_sideways = is_phone_on_its_side()
+    if @is_sideways != was_sideways { show_notepad() }
+    show_flight()
   }
 }
 
-// A turn moves everything on the page, so this scrolls back to a flight or to the chosen machine.
-fn turn_phone() {
-  @is_sideways = not @is_sideways
-  if game.is_flying { Window.scroll_into_view("board") } else { show_notepad() }
+fn show_flight() {
+  if game.is_flying { Window.scroll_into_view("board") }
 }
 
 fn send(word: Word) {
@@ -138,6 +141,7 @@ view Page() {
           wants_focus={not focus.has_touch_keyboard}
           is_strip={@is_sideways}
           on.send={send(value)}
+          on.refuse={show_flight()}
         />
         <Slip/>
         if pencil.chosen_machine is some(machine) {

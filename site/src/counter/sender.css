@@ -25,6 +25,10 @@ input {
   label { font-size: 0.9rem }
   input, .keys button { height: 46px }
   .recent { flex-wrap: nowrap; overflow-x: auto; white-space: nowrap }
+
+  /* A flight leaves no room for a taller field, so a complaint gets the label's place and size. */
+  :global(.in-flight) form:has([aria-invalid="true"]) label { position: absolute; clip-path: inset(50%); width: 1px; height: 1px; overflow: hidden }
+  :global(.in-flight) #complaint { font-size: 0.9rem }
 }
 
 /* Here a verdict can take two lines. It gets the label's place, so that the desks stay in view. */

@@ -7,7 +7,7 @@ import ./typing { read_typed }
 
 const most_recent_words = 7
 
-pub view Sender(wants_focus: Bool, is_strip: Bool, on.send: Word) {
+pub view Sender(wants_focus: Bool, is_strip: Bool, on.send: Word, on.refuse) {
   var typed = ""
   var complaint: Text? = none
 
@@ -16,7 +16,10 @@ pub view Sender(wants_focus: Bool, is_strip: Bool, on.send: Word) {
     if @typed.is_empty() and game.is_flying { return }
 
     match read_typed(@typed) {
-      :refused(reason) => @complaint = reason
+      :refused(reason) => {
+        @complaint = reason
+        on.refuse()
+      }
       :word(word) => {
         @typed = ""
         @complaint = none
