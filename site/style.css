@@ -24,7 +24,14 @@
 body, .office { background: var(--wood) }
 
 .office { display: flex; flex-direction: column; min-height: 100dvh }
-.office > main { display: flex; flex: 1; flex-direction: column }
+
+.office > main {
+  /* This is the wide picture's own height, at the size that the window allows, with no wall to spare. */
+  --maze-height: min(340px, 100dvh - 6px, (100vw - 20px) / var(--picture-ratio));
+  display: flex;
+  flex: 1;
+  flex-direction: column;
+}
 
 /* The tubes run over a wall of dark green bricks. */
 .stage {
@@ -67,6 +74,9 @@ body, .office { background: var(--wood) }
 .counter > .notepad { position: absolute; inset: -8px; grid-area: 1 / 3 / 2 / 4; min-height: 180px }
 .counter > :focus-within { z-index: 1 }
 
+/* A field that's scrolled to keeps its focus ring on the screen. */
+.counter input { scroll-margin-block: 4px }
+
 .paper {
   padding: 8px 16px;
   border-radius: 3px;
@@ -102,6 +112,17 @@ body, .office { background: var(--wood) }
   .counter { grid-template-columns: 1fr 1fr }
   .counter > .slip { grid-column: 1 / -1 }
   .counter > .notepad { grid-area: 1 / 1 / 2 / 2 }
+}
+
+/* Two columns would squeeze the field here. It comes just under the maze, so that both fit the screen. */
+@media (max-width: 660px) and (orientation: landscape) {
+  .board { flex: none; height: var(--maze-height); min-height: 0 }
+  .counter { grid-template-columns: minmax(0, 1fr); padding-inline: 6px }
+  .counter > .sender { order: -1 }
+  .counter > .notepad { position: static; grid-area: auto; order: -2 }
+
+  /* This leaves room for a complaint, unless a flight needs it. */
+  .office:not(.sideways) > :not(.in-flight) #word { scroll-margin-bottom: 3.5rem }
 }
 
 /* A window that's wide but low has more room for the counter at the side. */
@@ -163,13 +184,12 @@ body, .office { background: var(--wood) }
   }
 
   .counter:has(> .notepad) > .sender { position: static }
+  main:has(.notepad) #word { scroll-margin-bottom: calc(var(--panel-height) + 1rem) }
 }
 
 /* A phone on its side keeps the field in a strip along the bottom. app.stet says when that is. */
 .sideways > main {
   --strip-height: 2.75rem;
-  /* This is the picture's own height, at the size that the window allows, with no wall to spare. */
-  --maze-height: min(340px, 100dvh - 6px, (100vw - 20px) / var(--picture-ratio));
   --room-below: calc(100dvh - var(--maze-height));
   --strip-bottom: 0px;
   --notepad-height: min(11rem, 52dvh);
@@ -214,4 +234,4 @@ body, .office { background: var(--wood) }
 
 /* Whatever gets the focus is scrolled clear of the strip, even one that has a complaint in it. */
 .sideways :is(.machine, .orders button, .slip button, .recent button) { scroll-margin-bottom: 5rem }
-.sideways:has(.notepad) .machine { scroll-margin-block: 1.5rem calc(var(--notepad-height) + 1rem) }
+.sideways:has(.notepad) :is(.machine, #word) { scroll-margin-block: 1.5rem calc(var(--notepad-height) + 1rem) }

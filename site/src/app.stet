@@ -43,8 +43,8 @@ fn is_phone_on_its_side() -> Bool {
   )
 }
 
-// A new size moves everything on the page, so this scrolls back to a flight, or after a phone's
-// turn to the chosen machine.
+// A new size moves everything on the page, so this scrolls back to what the player was watching.
+// Where there isn't room for all of it, the last scroll wins.
 task follow_window {
   loop {
     await Window.wait_for(["resize"])
@@ -52,6 +52,7 @@ task follow_window {
     @layout = layout_for_window()
     @is_sideways = is_phone_on_its_side()
     if @is_sideways != was_sideways { show_notepad() }
+    focus.show_field()
     show_flight()
   }
 }

@@ -22,5 +22,12 @@ pub fn catch_letter(press: KeyEvent, field: Str) {
   if is_letter and not press.in_text_field { focus_in_place(field) }
 }
 
+// Scrolls to whichever field is being typed in. Its button is level with it.
+pub fn show_field() {
+  for (id, is_focused) in Window.find("#word, #note", "id") {
+    if is_focused { Window.scroll_into_view(id) }
+  }
+}
+
 // Window.focus would scroll, and so could hide a flight, or the route that a hint has just marked.
 fn focus_in_place(id: Str) { document.get_element_by_id(id)?.focus(prevent_scroll: true) }

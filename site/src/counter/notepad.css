@@ -4,12 +4,13 @@ header button { flex: none; width: 26px; min-height: 26px; height: 26px }
 p { margin: 0 }
 
 form { display: flex; flex-direction: row; gap: 8px; align-items: center; margin: 2px 0 4px }
-label { flex: none; color: var(--faded-ink); font-size: 0.95rem }
-input, form button { height: 30px; min-height: 0 }
+label { color: var(--faded-ink); font-size: 0.95rem }
+input, form button { align-self: center; height: 30px; min-height: 0 }
 
 input {
   flex: 1;
-  min-width: 0;
+  min-width: 7.25rem;
+  padding-inline: 4px;
   border: 2px solid var(--faded-ink);
   color: var(--graphite);
   font: italic 1.1rem var(--font-pencil);
@@ -72,7 +73,7 @@ li button:first-of-type { margin-inline-start: auto }
 :global(.sideways) header button { grid-area: close }
 :global(.sideways) #rule { grid-area: rule; padding-block: 3px }
 :global(.sideways) form { grid-area: form; margin: 4px 0 }
-:global(.sideways) input { flex: none; width: 6.75rem; padding-inline: 6px }
+:global(.sideways) input { flex: none; width: 7.25rem }
 :global(.sideways) #note-complaint { grid-area: complaint }
 :global(.sideways) :is(ul, .blank) { grid-area: notes; max-height: 100% }
 :global(.sideways) .blank { padding-block: 3px }

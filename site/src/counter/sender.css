@@ -6,6 +6,7 @@ input {
   flex: 1;
   min-width: 0;
   height: 56px;
+  padding: 0;
   border: 2px solid var(--faded-ink);
   background: #fffdf6;
   color: var(--ink);
@@ -20,10 +21,13 @@ input {
 .recent { display: flex; flex-wrap: wrap; gap: 0 10px; align-items: baseline; margin: 6px 0 0; color: var(--faded-ink); font-size: 0.9rem }
 .recent button { font-family: var(--font-typed); font-weight: bold }
 
-@media (max-width: 900px) and (orientation: portrait) {
+@media (max-width: 900px) and (orientation: portrait), (max-width: 660px) {
   form { gap: 4px }
   label { font-size: 0.9rem }
   input, .keys button { height: 46px }
+}
+
+@media (max-width: 900px) and (orientation: portrait) {
   .recent { flex-wrap: nowrap; overflow-x: auto; white-space: nowrap }
 
   /* A flight leaves no room for a taller field, so a complaint gets the label's place and size. */
@@ -41,7 +45,7 @@ input {
 :global(.sideways) form { gap: 0 }
 :global(.sideways) label { color: var(--faded-ink); font-size: 0.8rem; font-weight: normal; line-height: 1.1 }
 :global(.sideways) .keys { position: absolute; right: 12px; bottom: 4px; gap: 6px; width: 13.5rem }
-:global(.sideways) input { height: 2.25rem; min-height: 0; padding: 0; font-size: 1.5rem }
+:global(.sideways) input { height: 2.25rem; min-height: 0; font-size: 1.5rem }
 :global(.sideways) .keys button { height: 2.25rem; min-height: 0; min-width: 0; font-size: 1.1rem }
 :global(.sideways) #complaint { font-size: 0.9rem; line-height: 1.2 }
 

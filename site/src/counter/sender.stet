@@ -36,7 +36,7 @@ pub view Sender(wants_focus: Bool, is_strip: Bool, on.send: Word, on.refuse) {
         <input
           id="word"
           value={edit @typed}
-          on.input={@complaint = none}
+          on.input={@complaint = none; focus.show_field()}
           aria-invalid={@complaint is not none}
           aria-describedby="complaint"
           autofocus={wants_focus}
