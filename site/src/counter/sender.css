@@ -30,9 +30,10 @@ input {
 @media (max-width: 900px) and (orientation: portrait) {
   .recent { flex-wrap: nowrap; overflow-x: auto; white-space: nowrap }
 
-  /* A flight leaves no room for a taller field, so a complaint gets the label's place and size. */
+  /* A flight leaves no room for a taller field, so a complaint gets the label's place, and a scroll bar goes. */
   :global(.in-flight) form:has([aria-invalid="true"]) label { position: absolute; clip-path: inset(50%); width: 1px; height: 1px; overflow: hidden }
   :global(.in-flight) #complaint { font-size: 0.9rem }
+  :global(.in-flight) .recent { scrollbar-width: none }
 }
 
 /* Here a verdict can take two lines. It gets the label's place, so that the desks stay in view. */
