@@ -114,11 +114,12 @@ task show_desks_on_landing {
 
 view Page() {
   corner = @layout.far_corner(game.floor.plan)
+  typing_field = if pencil.chosen_machine is none { "word" } else { "note" }
 
   <div
     class="office light"
     class.sideways={@is_sideways}
-    on.keydown={focus.catch_letter(event, if pencil.chosen_machine is none { "word" } else { "note" })}
+    on.keydown={focus.catch_letter(event, typing_field)}
     on.keydown.escape={close_notepad()}
   >
     <title>"{game.shift.name()} · The Meddling Message Tubes"</title>

@@ -1,7 +1,9 @@
 // The strip along the bottom of a phone that's on its side.
 import test_tabs { BoundingBox, BrowserTab, becomes_true, css, role, wait }
 import ./building/shift { Shift, day_shifts }
-import ./playing { Device, expect_uncovered, field, is_within, launch, machine, open_on, open_sized, verdict, write }
+import ./playing {
+  Device, expect_uncovered, field, is_within, launch, machine, open_on, open_sized, verdict, write,
+}
 
 with test_tabs
 

@@ -36,7 +36,10 @@ pub view Sender(wants_focus: Bool, is_strip: Bool, on.send: Word, on.refuse) {
         <input
           id="word"
           value={edit @typed}
-          on.input={@complaint = none; focus.show_field()}
+          on.input={
+            @complaint = none
+            focus.show_field()
+          }
           aria-invalid={@complaint is not none}
           aria-describedby="complaint"
           autofocus={wants_focus}
@@ -64,7 +67,15 @@ view RecentWords(is_apart: Bool = false, on.pick: Word) {
   <p class="recent" class.paper={is_apart}>
     "Send again:"
     for word in words[..min(words.size, most_recent_words)] {
-      <button class="link" on.click={on.pick(word); focus.return_to_field(event)}>{word.upper_ascii()}</button>
+      <button
+        class="link"
+        on.click={
+          on.pick(word)
+          focus.return_to_field(event)
+        }
+      >
+        {word.upper_ascii()}
+      </button>
     }
   </p>
 }

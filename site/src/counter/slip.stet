@@ -10,7 +10,15 @@ pub view Slip() {
     <header>
       <h2>"Tracking slip"</h2>
       if game.is_flying {
-        <button class="link" on.click={game.skip_ahead(); focus.return_to_field(event)}>"Skip ahead"</button>
+        <button
+          class="link"
+          on.click={
+            game.skip_ahead()
+            focus.return_to_field(event)
+          }
+        >
+          "Skip ahead"
+        </button>
       }
     </header>
     if game.trip is some(trip) {
