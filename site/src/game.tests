@@ -79,6 +79,21 @@ test "an earlier word can be sent again" {
   expect slip(tab).starts_with("you sent | POTS")
 }
 
+test "Send again lists the seven newest words, and a word that's sent again keeps its place" {
+  tab = open_muted("/?floor=1")
+  for word in ["HOUSE", "MOUSE", "POTS", "TOPS", "PLANE", "TUBE", "WOLF", "SHIP"] {
+    play(tab, word)
+  }
+
+  newest: List<Text> = ["SHIP", "WOLF", "TUBE", "PLANE", "TOPS", "POTS", "MOUSE"]
+  expect tab.texts(css(".recent button")) == newest
+  tab.click("POTS")
+  tab.click("Skip ahead")
+  expect tab.texts(css(".recent button")) == newest
+  play(tab, "HOUSE")
+  expect tab.texts(css(".recent button")) == newest
+}
+
 fn letters_in_view(tab: BrowserTab) -> Text { tab.texts(css(".letters .tile")).join("") }
 
 test "the word is in view all the way, and nothing is given away before it lands" {

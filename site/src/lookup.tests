@@ -20,3 +20,9 @@ test "the dictionary says when nothing fits, and when it shows only some" with t
   expect tab.is_visible("649 words fit, and these are the first 120.")
   expect tab.count(css("dialog li")) == 120
 }
+
+test "before anything is typed, the dictionary says how many words it has" with test_tabs {
+  tab = open_tab("/")
+  tab.click("Dictionary")
+  expect tab.is_visible("It has 15,912 words, of up to 6 letters. Looking is free.")
+}

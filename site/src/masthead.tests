@@ -24,6 +24,17 @@ test "an address that names no floor opens the first" {
     == "Floor 1 The Mail Room"
 }
 
+test "a link that names a floor and a night opens the night, if there's such a night" {
+  expect indicator(open_muted("/?floor=3&night=2")).starts_with("Night 2 ")
+  expect indicator(open_muted("/?floor=3&night=0")) == "Floor 3 Accounts"
+}
+
+test "the last night can be opened, and the lift goes no higher" {
+  tab = open_muted("/?night=999999999")
+  expect tab.texts(css(".room .wanted")) == ["CLOWN", "TYING", "SPURT"]
+  expect tab.attribute("Up a floor", "aria-disabled") == "true"
+}
+
 test "finishing a floor offers the next, which is where the page then opens" {
   tab = open_muted("/")
   play(tab, "rats")
@@ -37,6 +48,17 @@ test "finishing a floor offers the next, which is where the page then opens" {
   expect indicator(tab) == "Floor 2 The Typing Pool"
   tab.click("Down a floor")
   expect tab.is_visible("Every order is filled!") and tab.count(css(".confetti")) == 0
+}
+
+test "finishing the top floor offers the night shift, and the lift goes back down from there" {
+  tab = open_muted("/?floor=12")
+  for word in ["CHIPS", "WRONG", "BEND", "ROTS"] { play(tab, word) }
+  expect tab.is_visible("Every order on the top floor is filled!")
+  expect tab.name_of(css(".finished .stars")) == "12 of 12 stars"
+  tab.click("Start the night shift")
+  expect tab.title() == "Night 1 · The Meddling Message Tubes"
+  tab.click("Down a floor")
+  expect indicator(tab).starts_with("Floor 12 ")
 }
 
 test "leaving in mid-flight keeps the delivery, and brings nothing along" {

@@ -94,6 +94,14 @@ test "at 844 by 390, a notepad takes the strip's place until it's closed" {
   phone.expect_clear("#machine-11")
 }
 
+test "in a split screen, the maze, the notepad, the field, the orders and the slip make a column" {
+  tab = open_sized(412, 390, is_touched: true, address: "/?floor=1")
+  tab.tap(machine(2))
+  parts =
+    [".board", ".notepad", ".sender", ".orders", ".slip"].map(part => tab.bounding_box(css(part)))
+  for i in 1..parts.size { expect parts[i - 1].y + parts[i - 1].height <= parts[i].y }
+}
+
 const screens = [
   (320, 568, true), (320, 800, true), (390, 568, true), (390, 800, true), (375, 667, true),
   (530, 280, true), (568, 280, true), (932, 280, true), (932, 430, true), (1000, 450, true),

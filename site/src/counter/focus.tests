@@ -2,7 +2,8 @@
 import json
 import test_tabs { BrowserTab, becomes_true, css, wait }
 import ../playing {
-  Device, field, launch, machine, notes, open_on, open_sized, orders, press_keys, slip, verdict,
+  Device, field, launch, machine, notes, open_on, open_sized, orders, press_keys, sentences, slip,
+  verdict,
 }
 import ../saved_game { Progress }
 
@@ -177,6 +178,26 @@ test "stray letters go to an open notepad, but a click on Hint still leads to th
   tab.click("Hint for Miss Pym")
   enter(tab, "train")
   expect slip(tab) == "you sent | TRAIN"
+}
+
+test "letters that are typed in a dialog stay out of the field, and those after it go in" {
+  tab = open_with_mouse(1280, 720, "/?floor=1")
+  tab.click("How to play")
+  press_keys(tab, "rats")
+  tab.press("escape")
+  expect tab.value(field) == ""
+  enter(tab, "train")
+  expect slip(tab) == "you sent | TRAIN"
+}
+
+test "a word that's typed after a click on Erase is a note, and isn't sent" {
+  tab = open_with_mouse(1280, 720, "/?floor=1")
+  tab.click(machine(2))
+  enter(tab, "rats")
+  tab.click("Erase RATS")
+  enter(tab, "pots")
+  expect notes(tab) == ["POTS crossed"] and slip(tab) == ""
+  expect sentences(tab) == ["From here, POTS reaches Mr. Okoro as STOP, not STAR."]
 }
 
 test "giving the field the focus doesn't scroll the page" {

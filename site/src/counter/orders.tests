@@ -1,7 +1,7 @@
 import json
 import random
 import test_tabs { BrowserTab, css, open_tab, wait }
-import ../playing { Device, launch, open_muted, open_on, play, verdict }
+import ../playing { Device, launch, open_muted, open_on, orders, play, verdict }
 import ../saved_game { Progress }
 
 with test_tabs
@@ -151,4 +151,11 @@ test "whichever answer is sent, the slip names all the rest and not that one" {
   tab = open_muted("/?floor=6")
   play(tab, sent)
   expect verdict(tab) == "Delivered! Mr. Grubb got ERA. {rest} would have done too."
+}
+
+test "a second answer is delivered too, and the order stays credited to the first" {
+  tab = open_muted("/?floor=1")
+  for word in ["TRAIN", "BRAIN"] { play(tab, word) }
+  expect verdict(tab) == "Delivered! Miss Pym got RAIN. DRAIN, GRAIN or TRAIN would have done too."
+  expect orders(tab)[0] == "Miss Pym has RAIN, from TRAIN" and stars(tab) == ["★★★"]
 }
