@@ -1,6 +1,7 @@
 import test_tabs { BoundingBox, BrowserTab, css, open_tab, wait }
 import ./building/shift { day_shifts }
 import ./playing { Device, is_within, launch, open_on, play }
+import ./saves { four_hints, seven_words, store_moves }
 
 with test_tabs
 
@@ -67,11 +68,7 @@ test "on every device and floor, the whole maze and the word are in view during 
   device = each(Device.all)
   tab = open_on(device, "/?floor=1")
   tab.set_frame_rate(5)
-
-  // A full row of words to send again makes the field as tall as it gets.
-  logbook = `{"sent":["frozen","valley","closer","clever","struck","bright","health"]}`
-  logbooks = day_shifts().map(shift => "\"{shift.name()}\":{logbook}").join(",")
-  tab.store(:local, "meddling-tubes", `{"logbooks":{` + logbooks + "}}")
+  store_moves(tab, day_shifts(), seven_words)
 
   for shift in day_shifts() {
     if shift != :day(1) { tab.click("Up a floor") }
@@ -91,7 +88,7 @@ test "on every device, a flight is in view with a hint and a Route on every orde
   device = each(Device.all)
   tab = open_on(device, "/?floor=12")
   tab.set_frame_rate(2)
-  tab.store(:local, "meddling-tubes", `{"logbooks":{"Floor 12":{"hinted_desks":[0,1,2,3]}}}`)
+  store_moves(tab, [:day(12)], four_hints)
   tab.click("Route for Mrs. Rao")
   expect not tab.overflows_horizontally(css("html"))
   launch(tab, "chips")

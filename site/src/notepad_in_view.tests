@@ -3,6 +3,7 @@ import test_tabs { BoundingBox, BrowserTab, becomes_true, css, wait }
 import ./playing {
   Device, is_within, launch, machine, open_on, open_sized, play, sentences, verdict, write,
 }
+import ./saves { four_hints, store_moves }
 
 with test_tabs
 
@@ -135,10 +136,9 @@ test "on phones and laptops, each machine is in view with its field and newest s
 // The counter is at its tallest just over 1000 wide, where it first has three columns.
 test "in a laptop's least window, each machine is in view with its field and newest sentence" {
   set_time_limit(120s)
-  (width, (height, hinted)) = (each(720, 1001), each((510, ""), (610, "0,0,1,1,2,2,3,3")))
+  (width, (height, is_hinted)) = (each(720, 1001), each((510, false), (610, true)))
   screen = open_screen(width, height, false, "/?floor=12")
-  logbook = `{"hinted_desks":[` + hinted + "]}"
-  screen.tab.store(:local, "meddling-tubes", `{"logbooks":{"Floor 12":` + logbook + "}}")
+  if is_hinted { store_moves(screen.tab, [:day(12)], four_hints + four_hints) }
   for number in 1..=12 {
     screen.choose(number)
     write(screen.tab, "hops")

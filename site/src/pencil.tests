@@ -1,6 +1,6 @@
 import random
 import test_tabs { BrowserTab, css, wait }
-import ./playing { machine, notes, open_muted, orders, play, slip, write, write_on }
+import ./playing { machine, notes, open_muted, orders, play, slip, stars, write, write_on }
 
 with test_tabs
 
@@ -8,8 +8,6 @@ fn notes_on(tab: BrowserTab, number: Int) -> List<Text> {
   tab.click(machine(number))
   notes(tab)
 }
-
-fn stars(tab: BrowserTab) -> List<Text> { tab.texts(css(".orders .stars")) }
 
 test "a floor's notes are in every tab, outlast a reload, and go with Start over" {
   (one, other) = (open_muted("/?floor=1"), open_muted("/?floor=1"))

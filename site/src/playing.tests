@@ -1,4 +1,4 @@
-import test_tabs { BoundingBox, BrowserTab, css, open_blank_tab }
+import test_tabs { BoundingBox, BrowserTab, becomes_true, css, open_blank_tab }
 
 pub const field = "Type a word that will arrive as a desk wants it"
 
@@ -61,9 +61,17 @@ pub fn play(tab: BrowserTab, word: Str) {
 
 pub fn orders(tab: BrowserTab) -> List<Text> { tab.texts(css(".orders .request")) }
 
+pub fn stars(tab: BrowserTab) -> List<Text> { tab.texts(css(".orders .stars")) }
+
+pub fn hints(tab: BrowserTab) -> List<Text> { tab.texts(css(".orders .hint")) }
+
 pub fn slip(tab: BrowserTab) -> Text { tab.texts(css(".slip li > *")).join(" | ") }
 
 pub fn verdict(tab: BrowserTab) -> Text { tab.texts(css(".slip [role=status]")).join("") }
+
+pub fn is_flying(tab: BrowserTab) -> Bool { tab.count(css(".letters")) > 0 }
+
+pub fn await_landing(tab: BrowserTab) { expect becomes_true(30s, () => verdict(tab) != "") }
 
 // Machines are numbered from 1, as they are for a screen reader.
 pub fn machine(number: Int) -> Text { css(".machine[aria-label^='Machine {number},']") }
@@ -92,4 +100,22 @@ pub fn sentences(tab: BrowserTab) -> List<Text> { tab.texts(css("#notes .sentenc
 // This presses the keys wherever the focus is, as someone does who hasn't clicked a field.
 pub fn press_keys(tab: BrowserTab, letters: Str) {
   for letter in letters.chars { tab.press("{letter}") }
+}
+
+pub type Press = click | tap | enter | space | slide_off
+
+pub fn press(tab: BrowserTab, how: Press, target: Str) {
+  match how {
+    :click => tab.click(target)
+    :tap => tab.tap(target)
+    :enter | :space => tab.press_in(target, how.name)
+
+    // This player thinks better of it, and lets go of the mouse's button somewhere else.
+    :slide_off => {
+      tab.hover(target)
+      tab.pointer_down()
+      tab.hover(css(".orders h2"))
+      tab.pointer_up()
+    }
+  }
 }

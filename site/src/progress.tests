@@ -1,11 +1,9 @@
-import json
 import random
 import test_tabs { BrowserTab, css, wait }
-import ./playing { open_muted, orders, play }
+import ./playing { open_muted, orders, play, stars }
+import ./saves { store_game }
 
 with test_tabs
-
-fn stars(tab: BrowserTab) -> List<Text> { tab.texts(css(".orders .stars")) }
 
 // This is written out in full, since it's what players already have in their browsers.
 const earlier_save = `{"logbooks":{"Floor 1":{"sent":["pots","rats"],"hinted_desks":[1]},`
@@ -42,7 +40,9 @@ test "a move adds to its own floor's logbook, and nothing else changes the save"
   tab.click(css(".orders li:last-child button"))
   play(tab, "devil")
   expect tab.stored(:local, "meddling-tubes")
-    == earlier_save.replace("}}}", `},"Floor 11":{"sent":["devil"],"hinted_desks":[2]}}}`)
+    == `{"logbooks":{"Floor 1":{"sent":["pots","rats"],"hinted_desks":[1]},`
+      + `"Night 1":{"sent":["block"],"hinted_desks":[0,0]},`
+      + `"Floor 11":{"sent":["devil"],"hinted_desks":[2]}}}`
 }
 
 test "a tab that hasn't heard of another's moves loses none of them" {
@@ -52,7 +52,9 @@ test "a tab that hasn't heard of another's moves loses none of them" {
   // This tab thinks that the order is open, but the hint comes too late to cost a star.
   tab.click("Hint for Mr. Okoro")
   play(tab, "train")
-  expect tab.stored(:local, "meddling-tubes") == earlier_save.replace(`"rats"`, `"rats","train"`)
+  expect tab.stored(:local, "meddling-tubes")
+    == `{"logbooks":{"Floor 1":{"sent":["pots","rats","train"],"hinted_desks":[1]},`
+      + `"Night 1":{"sent":["block"],"hinted_desks":[0,0]}}}`
 }
 
 type Step = deliver | miss | hint | change_floor | reload
@@ -101,7 +103,7 @@ fn open_with_floors_finished() -> BrowserTab {
   }
 
   tab = open_muted("/")
-  tab.store(:local, "meddling-tubes", json.encode(save))
+  store_game(tab, save)
   tab.reload()
   tab
 }

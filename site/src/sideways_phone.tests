@@ -4,6 +4,7 @@ import ./building/shift { Shift, day_shifts }
 import ./playing {
   Device, expect_uncovered, field, is_within, launch, machine, open_on, open_sized, verdict, write,
 }
+import ./saves { four_hints, seven_words, store_moves }
 
 with test_tabs
 
@@ -162,9 +163,7 @@ test "everything can be scrolled clear of the strip, which stays put" {
   set_time_limit(4m)
   (width, height) = sizes[each(0..sizes.size)]
   phone = open_phone(width, height, "/?floor=12")
-  sent = `"sent":["frozen","valley","closer","clever","struck","bright","health"]`
-  logbook = `{"hinted_desks":[0,1,2,3],` + sent + "}"
-  phone.tab.store(:local, "meddling-tubes", `{"logbooks":{"Floor 12":` + logbook + "}}")
+  store_moves(phone.tab, [:day(12)], four_hints + seven_words)
   launch(phone.tab, "wrong")
   phone.land()
   launch(phone.tab, "two words")

@@ -1,6 +1,7 @@
 // The word that's being typed can be read, in any window.
 import test_tabs { BoundingBox, BrowserTab, css, wait }
 import ./playing { expect_uncovered, field, is_within, launch, machine, open_sized, press_keys }
+import ./saves { four_hints, store_moves }
 
 with test_tabs
 
@@ -45,9 +46,7 @@ test "in any window, and as it gets lower, the widest word is whole beside its b
   set_time_limit(4m)
   (is_touched, typing) = (each(true, false), each(Typing.all))
   tab = open_sized(320, 1000, is_touched, "/?floor=12")
-
-  // Hints make the orders as wide and as tall as they get.
-  tab.store(:local, "meddling-tubes", `{"logbooks":{"Floor 12":{"hinted_desks":[0,1,2,3]}}}`)
+  store_moves(tab, [:day(12)], four_hints)
   if typing != :word { tab.click(machine(1)) }
   form = if typing == :note { note_form } else { word_form }
   tab.type(css("{form} input"), "wwwwww")

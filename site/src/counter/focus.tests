@@ -1,17 +1,12 @@
 // Where the keys go after a button has been pressed.
-import json
-import test_tabs { BrowserTab, becomes_true, css, wait }
+import test_tabs { BrowserTab, css, wait }
 import ../playing {
-  Device, field, launch, machine, notes, open_on, open_sized, orders, press_keys, sentences, slip,
-  verdict,
+  Device, Press, await_landing, field, hints, launch, machine, notes, open_on, open_sized, orders,
+  press, press_keys, sentences, slip, stars, verdict,
 }
-import ../saved_game { Progress }
+import ../saves { saved_logbook, store_moves }
 
 with test_tabs
-
-fn hints(tab: BrowserTab) -> List<Text> { tab.texts(css(".orders .hint")) }
-
-fn stars(tab: BrowserTab) -> List<Text> { tab.texts(css(".orders .stars")) }
 
 fn open_with_mouse(width: Int, height: Int, address: Str) -> BrowserTab {
   tab = open_sized(width, height, is_touched: false, address: address)
@@ -26,8 +21,6 @@ fn enter(tab: BrowserTab, word: Str) {
   press_keys(tab, word)
   tab.press("enter")
 }
-
-fn await_landing(tab: BrowserTab) { expect becomes_true(30s, () => verdict(tab) != "") }
 
 test "an answer that's typed after a click on Hint is sent, and costs no second star" {
   (width, height) = each((1280, 720), (720, 780))
@@ -77,29 +70,6 @@ test "the next word can be typed after Skip ahead, and Hint can be pressed twice
   expect hints(tab) == ["Try WRO _ _"]
 }
 
-type Press = click | tap | enter | space | slide_off
-
-fn press(tab: BrowserTab, how: Press, target: Str) {
-  match how {
-    :click => tab.click(target)
-    :tap => tab.tap(target)
-    :enter | :space => tab.press_in(target, how.name)
-
-    // This player thinks better of it, and lets go of the mouse's button somewhere else.
-    :slide_off => {
-      tab.hover(target)
-      tab.pointer_down()
-      tab.hover(css(".orders h2"))
-      tab.pointer_up()
-    }
-  }
-}
-
-fn hints_charged(tab: BrowserTab) -> Int {
-  saved = json.decode<Progress>(tab.stored(:local, "meddling-tubes") else "\{}")
-  saved.logbook_for(:day(1)).total_hints()
-}
-
 // Three presses of Hint use it up, and the last one disables it under the pointer.
 const buttons: List<Text> = [
   "Hint for Miss Pym",
@@ -116,11 +86,7 @@ test "however a button is pressed, the word that's typed next is sent, and costs
   (device, how) = (each(Device.laptop, Device.tablet), each(Press.all))
   tab = open_on(device, "/?floor=1")
   tab.set_frame_rate(2)
-  tab.store(
-    :local,
-    "meddling-tubes",
-    `{"logbooks":{"Floor 1":{"hinted_desks":[1],"sent":["house"]}}}`,
-  )
+  store_moves(tab, [:day(1)], [:hint(1), :send("house")])
   var hints_asked = 1
   for i, button in buttons {
     if button == "Skip ahead" { launch(tab, "house") }
@@ -134,7 +100,8 @@ test "however a button is pressed, the word that's typed next is sent, and costs
 
     word = ["pots", "mouse"][i % 2]
     enter(tab, word)
-    expect hints_charged(tab) == hints_asked and slip(tab) == "you sent | {word.upper_ascii()}"
+    expect saved_logbook(tab, :day(1)).total_hints() == hints_asked
+      and slip(tab) == "you sent | {word.upper_ascii()}"
     await_landing(tab)
   }
 }
@@ -151,7 +118,7 @@ test "once a pointer has been on Hint, Enter takes no hint, even with the word t
   // A touch screen puts its keyboard away, so that the route can be seen.
   expect tab.is_focused(field) != device.is_touched
   tab.press("enter")
-  expect hints_charged(tab) == if how == :slide_off { 0 } else { 1 }
+  expect saved_logbook(tab, :day(1)).total_hints() == if how == :slide_off { 0 } else { 1 }
 }
 
 test "a word can still be typed when Skip ahead finishes the floor, and the way on has the focus" {

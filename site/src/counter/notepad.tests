@@ -1,6 +1,6 @@
 import test_tabs { BrowserTab, css, role, wait }
 import ../playing {
-  field, launch, machine, notes, open_muted, open_on, orders, play, sentences, slip, write,
+  field, launch, machine, notes, open_muted, open_on, orders, play, sentences, slip, stars, write,
   write_on,
 }
 
@@ -151,7 +151,7 @@ test "an order is worked out backward in notes, and only sending the last one fi
   expect rule(tab).is_empty() and tab.count(css(".canister")) == 1 and tab.is_focused(field)
   tab.click("Skip ahead")
   expect orders(tab)[0] == "Mr. Okoro has HIPS, from CHIPS"
-  expect tab.texts(css(".orders .stars")) == ["★★★"]
+  expect stars(tab) == ["★★★"]
   expect tab.texts(css(".recent button")) == ["CHIPS"]
   for (number, note) in steps {
     tab.click(machine(number))

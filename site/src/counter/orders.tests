@@ -1,14 +1,11 @@
-import json
 import random
-import test_tabs { BrowserTab, css, open_tab, wait }
-import ../playing { Device, launch, open_muted, open_on, orders, play, verdict }
-import ../saved_game { Progress }
+import test_tabs { css, open_tab, wait }
+import ../playing {
+  Device, Press, hints, launch, open_muted, open_on, orders, play, press, stars, verdict,
+}
+import ../saves { saved_logbook }
 
 with test_tabs
-
-fn hints(tab: BrowserTab) -> List<Text> { tab.texts(css(".orders .hint")) }
-
-fn stars(tab: BrowserTab) -> List<Text> { tab.texts(css(".orders .stars")) }
 
 test "hints show more and more of an answer, and then run out" {
   tab = open_muted("/")
@@ -65,21 +62,8 @@ test "one order's hint doesn't hold up another's" {
   expect tab.count(css(`.hinted[d$="L960.0 400.0"]`)) == 1
 }
 
-type Press = click | tap | enter | space
-
-fn press(tab: BrowserTab, how: Press, target: Str) {
-  match how {
-    :click => tab.click(target)
-    :tap => tab.tap(target)
-    :enter | :space => tab.press_in(target, how.name)
-  }
-}
-
-// What the save has charged to each of the first two orders on this floor.
-fn hints_charged(tab: BrowserTab, floor: Int) -> List<Int> {
-  saved = json.decode<Progress>(tab.stored(:local, "meddling-tubes") else "\{}")
-  [0, 1].map(desk => saved.logbook_for(:day(floor)).hints(desk))
-}
+// These all press the button, as sliding off it doesn't.
+const presses: List<Press> = [:click, :tap, :enter, :space]
 
 test "a press takes a hint just when its order has had none for half a second" {
   set_time_limit(120s)
@@ -98,9 +82,10 @@ test "a press takes a hint just when its order has had none for half a second" {
     now += gap
     edit times = taken_at[floor][desk]
     if times.size == 3 { continue }
-    press(tab, Press.all[rng.below(Press.all.size)], "Hint for {names[floor][desk]}")
+    press(tab, presses[rng.below(presses.size)], "Hint for {names[floor][desk]}")
     if times.all(time => now - time >= 500ms) { times.push(now) }
-    expect hints_charged(tab, floor + 1) == taken_at[floor].map(taken => taken.size)
+    logbook = saved_logbook(tab, :day(floor + 1))
+    expect [logbook.hints(0), logbook.hints(1)] == taken_at[floor].map(taken => taken.size)
   }
 }
 

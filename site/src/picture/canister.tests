@@ -1,6 +1,6 @@
 import test_tabs { BrowserTab, css, wait }
 import ../building/shift { Shift }
-import ../playing { launch, play }
+import ../playing { is_flying, launch, play }
 import ../rules/dictionary { Word, all_words }
 import ../rules/maze { Machine, Maze, Place, Trip }
 import ./drawing {
@@ -84,7 +84,7 @@ fn word_shown(tab: BrowserTab) -> Text {
 fn watch(tab: BrowserTab, word: Str) -> List<Sight> {
   launch(tab, word)
   var sights = List<Sight>()
-  while tab.count(css(".letters")) > 0 {
+  while is_flying(tab) {
     scene = scene_shown(tab)
     if sights.last()?.scene != scene {
       sights.push(Sight { scene, word: word_shown(tab) })

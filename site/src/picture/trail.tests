@@ -1,6 +1,6 @@
 import random
 import test_tabs { BrowserTab, css, wait }
-import ../playing { open_muted, play }
+import ../playing { hints, open_muted, play, stars }
 import ./drawing { children, lines_of, read_drawing }
 
 with test_tabs
@@ -35,10 +35,10 @@ test "a route that was paid for can be marked again, for nothing" {
 
   tab.click("Route for Mr. Okoro")
   expect marked_route(tab) == to_okoro
-  expect tab.texts(css(".orders .hint")) == ["Try C _ _ _ _", "Try W _ _ _ _"]
+  expect hints(tab) == ["Try C _ _ _ _", "Try W _ _ _ _"]
 
   play(tab, "chips")
-  expect tab.texts(css(".orders .stars")) == ["★★☆"] and not has_route(tab, "Mr. Okoro")
+  expect stars(tab) == ["★★☆"] and not has_route(tab, "Mr. Okoro")
   expect marked_route(tab) == to_rao
 }
 
@@ -55,7 +55,7 @@ test "Route works when the hints have run out, and a reload marks the order hint
   tab.reload()
   expect marked_route(tab) == to_rao
   play(tab, "wrong")
-  expect tab.texts(css(".orders .stars")) == ["★★☆"]
+  expect stars(tab) == ["★★☆"]
   expect marked_route(tab) == to_okoro
 }
 
