@@ -1,7 +1,8 @@
-import test_tabs { BoundingBox, BrowserTab, css, open_tab, wait }
+import test_tabs { BrowserTab, css, open_tab, wait }
 import ./building/floors { day_floors }
 import ./building/shift { Shift, day_shifts }
-import ./playing { field, is_within, launch, open_muted, open_sized, orders, play, slip }
+import ./playing { field, launch, open_muted, orders, play, slip }
+import ./screen { Screen, is_within, open_screen }
 
 with test_tabs
 
@@ -148,27 +149,23 @@ test "a shared link gives a friend the same puzzle, whatever either has played" 
 }
 
 // The number has to be inside the indicator, which cuts off what it has no room for.
-fn expect_whole_lift(tab: BrowserTab, width: Int, height: Int, name: Str) {
-  window = BoundingBox { x: 0.0, y: 0.0, width: F64(width), height: F64(height) }
+fn expect_whole_lift(screen: Screen, name: Str) {
+  tab = screen.tab
   [down, shown, up] = tab.bounding_boxes(css("nav > *")) else panic("the lift has three parts")
-  expect is_within(down, window)
-    and is_within(up, window)
-    and down.width >= 36.0
-    and up.width >= 36.0
+  expect screen.shows(".lift") and down.width >= 36.0 and up.width >= 36.0
   expect not shown.overlaps(down) and not shown.overlaps(up)
   expect is_within(tab.bounding_box(css(".indicator b", text: name)), shown)
-  expect not tab.overflows_horizontally(css("html"))
+  expect not screen.scrolls_sideways()
 }
 
 test "on a small phone, a night's number and both of the lift's buttons are whole" {
   set_time_limit(120s)
   (width, height, night) = each((320, 568, 25), (320, 568, 999999997), (360, 640, 999999997))
-  tab = open_sized(width, height, is_touched: true, address: "/?night={night}")
-  expect_whole_lift(tab, width, height, "Night {night}")
+  phone = open_screen(width, height, is_touched: true, address: "/?night={night}")
+  expect_whole_lift(phone, "Night {night}")
   if night == 25 {
-    window = BoundingBox { x: 0.0, y: 0.0, width: F64(width), height: F64(height) }
-    expect tab.texts(css(".goals b")) == ["EVER", "MESH", "SANG"]
-    expect tab.bounding_boxes(css(".goals b")).all(word => is_within(word, window))
+    expect phone.tab.texts(css(".goals b")) == ["EVER", "MESH", "SANG"]
+    expect phone.shows(".goals b", on: :sender)
   }
 }
 
@@ -178,12 +175,13 @@ test "at any width, under any name, the lift is whole and the page doesn't scrol
 
   // Nights in a row go through the floors' titles, and the last ones have the longest numbers.
   shifts = each(day_shifts(), List.filled_by(12, i => Shift.night(999_999_988 + i)))
-  tab = open_sized(320, 568, is_touched: true, address: "/{shifts[0].address()}")
+  var screen = open_screen(320, 568, is_touched: true, address: "/{shifts[0].address()}")
+  tab = screen.tab
   for i, shift in shifts {
     if i > 0 { tab.click("Up a floor") }
     for width in [1181, 1180, 761, 760, 360, 320] {
-      tab.resize(width, 568)
-      expect_whole_lift(tab, width, 568, shift.name())
+      screen.resize(width, 568)
+      expect_whole_lift(screen, shift.name())
 
       // A title that doesn't fit is cut short, and doesn't spill over the buttons.
       expect not tab.overflows_horizontally(css(".indicator"))

@@ -1,47 +1,30 @@
 // What can be seen, without scrolling, while a notepad is open.
-import test_tabs { BoundingBox, BrowserTab, becomes_true, css, wait }
+import test_tabs { css, wait }
 import ./playing {
-  Device, is_within, launch, machine, open_on, open_sized, play, sentences, verdict, write,
+  Device, await_landing, is_flying, launch, machine, open_sized, play, sentences, write,
 }
 import ./saves { four_hints, store_moves }
+import ./screen { Screen, is_within, open_screen, whole_maze }
 
 with test_tabs
 
-data Screen { tab: BrowserTab, window: BoundingBox, is_touched: Bool }
-
-fn open_screen(width: Int, height: Int, is_touched: Bool, address: Str) -> Screen {
-  tab = open_sized(width, height, is_touched, address)
-  tab.set_frame_rate(5)
-  Screen {
-    tab,
-    window: BoundingBox { x: 0.0, y: 0.0, width: F64(width), height: F64(height) },
-    is_touched,
-  }
-}
+const flight = "{whole_maze}, .tile"
 
 // A tap would scroll to the machine, as a player does. The bare event leaves all that to the page.
-fn Screen.choose(self, number: Int) { @tab.fire_event(machine(number), "click") }
+fn choose(screen: Screen, number: Int) { screen.tab.fire_event(machine(number), "click") }
 
-fn Screen.expect_clear(self, selector: Str) {
-  covers = @tab.bounding_boxes(css(".notepad, .sender, .finished"))
-  for part in @tab.bounding_boxes(css(selector)) {
-    expect is_within(part, @window) and not covers.any(cover => cover.overlaps(part))
+fn expect_together(screen: Screen) {
+  tab = screen.tab
+  expect screen.in_view(".machine[aria-expanded=true]") == [true]
+  expect screen.shows("#note", on: :notepad)
+  if tab.count(css("#notes li")) > 0 {
+    newest = "#notes li:first-child .sentence"
+    expect screen.shows(newest, on: :notepad)
+
+    // The list scrolls by itself, inside the notepad.
+    expect is_within(tab.bounding_box(css(newest)), tab.bounding_box(css("#notes")))
   }
 }
-
-fn Screen.expect_together(self) {
-  expect @tab.count(css(".machine[aria-expanded=true]")) == 1
-  @expect_clear(".machine[aria-expanded=true]")
-  (pad, field) = (@tab.bounding_box(css(".notepad")), @tab.bounding_box(css("#note")))
-  expect is_within(field, pad) and is_within(field, @window)
-  if @tab.count(css("#notes li")) > 0 {
-    newest = @tab.bounding_box(css("#notes li:first-child .sentence"))
-    expect is_within(newest, @tab.bounding_box(css("#notes")))
-    expect is_within(newest, pad) and is_within(newest, @window)
-  }
-}
-
-fn Screen.sign_width(self) -> F64 { @tab.bounding_boxes(css(".casing"))[0].width }
 
 test "at 320 by 568, a note is in view with its station, and twelve leave a flight in view" {
   set_time_limit(120s)
@@ -51,20 +34,20 @@ test "at 320 by 568, a note is in view with its station, and twelve leave a flig
   expect not tab.is_focused(css("#note"))
   write(tab, "RATS")
   expect sentences(tab) == ["From here, RATS reaches Ms. Voss as STAR."]
-  phone.expect_together()
+  expect_together(phone)
 
   // The keyboard is put away, since it would hide the machine.
   expect not tab.is_focused(css("#note"))
 
   for number in 1..=12 {
-    phone.choose(number)
+    choose(phone, number)
     write(tab, "CHOPPY")
   }
 
   launch(tab, "CHIPS")
   expect tab.count(css(".notepad")) == 0 and tab.count(css(".note")) == 12
-  while tab.count(css(".letters")) > 0 {
-    phone.expect_clear(".inlet, .machine, .wall, .note, .tile:not(.meddled)")
+  while is_flying(tab) {
+    expect phone.shows("{whole_maze}, .note, .tile:not(.meddled)")
     wait(1s)
   }
 
@@ -85,14 +68,13 @@ test "at 844 by 390, a notepad takes the strip's place until it's closed" {
     tab.tap(machine(number))
     write(tab, note)
     expect sentences(tab) == [sentence]
-    phone.expect_together()
+    expect_together(phone)
     expect not tab.bounding_box(css(".sender")).overlaps(phone.window)
   }
 
   tab.tap("Close")
   expect tab.count(css(".notepad")) == 0
-  expect tab.bounding_boxes(css("#word, .keys button")).all(key => is_within(key, phone.window))
-  phone.expect_clear("#machine-11")
+  expect phone.shows("#word, .keys button", on: :sender) and phone.shows("#machine-11")
 }
 
 test "in a split screen, the maze, the notepad, the field, the orders and the slip make a column" {
@@ -103,7 +85,7 @@ test "in a split screen, the maze, the notepad, the field, the orders and the sl
   for i in 1..parts.size { expect parts[i - 1].y + parts[i - 1].height <= parts[i].y }
 }
 
-const screens = [
+const sizes = [
   (320, 568, true), (320, 800, true), (390, 568, true), (390, 800, true), (375, 667, true),
   (530, 280, true), (568, 280, true), (932, 280, true), (932, 430, true), (1000, 450, true),
   (1280, 720, false), (1366, 650, false), (1024, 640, false),
@@ -111,7 +93,7 @@ const screens = [
 
 test "on phones and laptops, each machine is in view with its field and newest sentence" {
   set_time_limit(4m)
-  (width, height, is_touched) = screens[each(0..screens.size)]
+  (width, height, is_touched) = sizes[each(0..sizes.size)]
   screen = open_screen(width, height, is_touched, "/")
   tab = screen.tab
   for floor in [1, 6, 12] {
@@ -120,16 +102,16 @@ test "on phones and laptops, each machine is in view with its field and newest s
 
     // This jumps between the maze's two ends.
     for turn in 0..count {
-      screen.choose(if turn % 2 == 0 { count - turn / 2 } else { 1 + turn / 2 })
-      screen.expect_together()
+      choose(screen, if turn % 2 == 0 { count - turn / 2 } else { 1 + turn / 2 })
+      expect_together(screen)
 
       // A full pad and a refusal make the notepad as tall as it gets.
       for note in ["bag", "sprang", "drawer", "strip", "fifth"] { write(tab, note) }
-      screen.expect_together()
+      expect_together(screen)
       expect screen.sign_width() >= sign_width
     }
 
-    expect not tab.overflows_horizontally(css("html"))
+    expect not screen.scrolls_sideways()
   }
 }
 
@@ -140,21 +122,21 @@ test "in a laptop's least window, each machine is in view with its field and new
   screen = open_screen(width, height, false, "/?floor=12")
   if is_hinted { store_moves(screen.tab, [:day(12)], four_hints + four_hints) }
   for number in 1..=12 {
-    screen.choose(number)
+    choose(screen, number)
     write(screen.tab, "hops")
-    screen.expect_together()
+    expect_together(screen)
   }
 }
 
 test "a new note is brought into view, after scrolling away and down the list" {
   (width, height, is_touched) = each((320, 568, true), (568, 280, true), (1280, 720, false))
   screen = open_screen(width, height, is_touched, "/?floor=12")
-  screen.choose(1)
+  choose(screen, 1)
   for note in ["bag", "big", "chips", "wrong"] { write(screen.tab, note) }
   screen.tab.scroll_by(css("#notes"), 0.0, 500.0)
-  screen.tab.scroll_by(css("html"), 0.0, 900.0)
+  screen.scroll(900.0)
   write(screen.tab, "bag")
-  screen.expect_together()
+  expect_together(screen)
 }
 
 test "on every device, a note's flight is in full view, even if a notepad is opened meanwhile" {
@@ -165,22 +147,21 @@ test "on every device, a note's flight is in full view, even if a notepad is ope
 
   // This flight finishes the floor, which brings out the way on to the next.
   for word in ["wrong", "bend", "rots"] { play(tab, word) }
-  screen.choose(1)
+  choose(screen, 1)
   write(tab, "chips")
   tab.click("Send CHIPS")
-  screen.expect_clear(".inlet, .machine, .wall, .tile")
-  screen.choose(1)
-  screen.expect_clear(".inlet, .machine, .wall, .tile")
+  expect screen.shows(flight)
+  choose(screen, 1)
+  expect screen.shows(flight)
   for note in ["sprang", "drawer", "bag"] { write(tab, note) }
-  expect tab.count(css(".letters")) == 1
-  screen.expect_clear(".inlet, .machine, .wall, .tile")
+  expect is_flying(tab)
+  expect screen.shows(flight)
 
   // This phone hasn't the height for both the flight and a notepad.
-  if device != :phone_on_its_side { screen.expect_together() }
-  expect becomes_true(30s, () => verdict(tab) != "")
+  if device != :phone_on_its_side { expect_together(screen) }
+  await_landing(tab)
   wait(400ms)
-  screen.expect_together()
-  expect is_within(tab.bounding_box(css("#note")), screen.window)
+  expect_together(screen)
 }
 
 test "a sideways phone that has room for the strip in mid-flight has room for a notepad too" {
@@ -189,18 +170,18 @@ test "a sideways phone that has room for the strip in mid-flight has room for a 
   screen = open_screen(width, height, true, "/?floor=12")
   tab = screen.tab
   launch(tab, "chips")
-  screen.choose(1)
+  choose(screen, 1)
 
   // The last of these has the longest kind of sentence, and both Send and Erase.
   for note in ["b?g", "house", "chips", "slips"] {
     write(tab, note)
-    screen.expect_clear(".inlet, .machine, .wall, .tile")
+    expect screen.shows(flight)
   }
 
   expect sentences(tab)[0] == "From here, SLIPS reaches Mr. Okoro as SLIP, not HIPS."
-  screen.expect_together()
+  expect_together(screen)
   write(tab, "fifth")
-  screen.expect_clear(".inlet, .machine, .wall, .tile")
-  expect is_within(tab.bounding_box(css("#note-complaint")), screen.window)
-  expect tab.count(css(".letters")) == 1
+  expect screen.shows(flight)
+  expect screen.shows("#note-complaint", on: :notepad)
+  expect is_flying(tab)
 }

@@ -1,4 +1,4 @@
-import test_tabs { BoundingBox, BrowserTab, becomes_true, css, open_blank_tab }
+import test_tabs { BrowserTab, becomes_true, css, open_blank_tab }
 
 pub const field = "Type a word that will arrive as a desk wants it"
 
@@ -33,19 +33,6 @@ pub fn open_sized(width: Int, height: Int, is_touched: Bool, address: Str) -> Br
   tab.store(:local, "meddling-tubes-muted", "true")
   tab.visit(address)
   tab
-}
-
-pub fn is_within(inner: BoundingBox, outer: BoundingBox) -> Bool {
-  outer.x <= inner.x <= outer.x + outer.width - inner.width
-    and outer.y <= inner.y <= outer.y + outer.height - inner.height
-}
-
-pub fn expect_uncovered(tab: BrowserTab, width: Int, height: Int, selector: Str) {
-  window = BoundingBox { x: 0.0, y: 0.0, width: F64(width), height: F64(height) }
-  covers = tab.bounding_boxes(css(".sender, .notepad"))
-  for part in tab.bounding_boxes(css(selector)) {
-    expect is_within(part, window) and not covers.any(cover => cover.overlaps(part))
-  }
 }
 
 pub fn launch(tab: BrowserTab, word: Str) {

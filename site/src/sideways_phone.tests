@@ -1,14 +1,11 @@
 // The strip along the bottom of a phone that's on its side.
-import test_tabs { BoundingBox, BrowserTab, becomes_true, css, role, wait }
+import test_tabs { BoundingBox, css, role, wait }
 import ./building/shift { Shift, day_shifts }
-import ./playing {
-  Device, expect_uncovered, field, is_within, launch, machine, open_on, open_sized, verdict, write,
-}
+import ./playing { Device, await_landing, field, launch, machine, open_on, verdict, write }
 import ./saves { four_hints, seven_words, store_moves }
+import ./screen { Screen, open_screen, whole_maze }
 
 with test_tabs
-
-data Phone { tab: BrowserTab, window: BoundingBox }
 
 // These are the corners of the range of phones, and some sizes inside it.
 const sizes = [
@@ -16,59 +13,46 @@ const sizes = [
   (568, 280), (568, 430), (932, 280), (932, 430), (568, 320), (740, 280), (844, 390),
 ]
 
-fn open_phone(width: Int, height: Int, address: Str) -> Phone {
-  tab = open_sized(width, height, is_touched: true, address: address)
-  tab.set_frame_rate(5)
-  Phone { tab, window: BoundingBox { x: 0.0, y: 0.0, width: F64(width), height: F64(height) } }
+fn open_phone(width: Int, height: Int, address: Str) -> Screen {
+  open_screen(width, height, is_touched: true, address: address)
 }
 
-fn Phone.strip(self) -> BoundingBox { @tab.bounding_box(css(".sender")) }
+fn strip_box(phone: Screen) -> BoundingBox { phone.tab.bounding_box(css(".sender")) }
 
 // A page scrolls by whole pixels, so its end can be a fraction of one out.
-fn Phone.expect_strip(self) {
-  strip = @strip()
-  expect (strip.y + strip.height - @window.height).abs() < 1.0 and strip.width == @window.width
-  for key in @tab.bounding_boxes(css("#word, .keys button")) {
-    expect is_within(key, strip) and is_within(key, @window)
-  }
-
-  expect not @tab.overflows_horizontally(css("html"))
+fn expect_strip(phone: Screen) {
+  strip = strip_box(phone)
+  expect (strip.y + strip.height - phone.window.height).abs() < 1.0
+    and strip.width == phone.window.width
+  expect phone.shows("#word, .keys button", on: :sender) and not phone.scrolls_sideways()
 }
 
-fn Phone.strip_says(self, text: Str) -> Bool {
-  part = @tab.bounding_box(css(".sender :is(b, p)", text: text))
-  is_within(part, @strip())
-    and is_within(part, @window)
-    and not part.overlaps(@tab.bounding_box(css(".keys")))
+fn strip_says(phone: Screen, text: Str) -> Bool {
+  parts = ".sender :is(b, p)"
+  phone.shows(parts, text: text, on: :sender)
+    and not phone.tab.bounding_box(css(parts, text: text))
+      .overlaps(phone.tab.bounding_box(css(".keys")))
 }
-
-fn Phone.are_clear(self, selector: Str) -> List<Bool> {
-  strip = @strip()
-  @tab.bounding_boxes(css(selector))
-    .map(part => is_within(part, @window) and not part.overlaps(strip))
-}
-
-fn Phone.scroll(self, distance: F64) { @tab.scroll_by(css("html"), 0.0, distance) }
 
 // The bare event leaves the page where it is.
-fn Phone.land(self) {
-  @tab.fire_event("Skip ahead", "click")
+fn land(phone: Screen) {
+  phone.tab.fire_event("Skip ahead", "click")
   wait(400ms)
 }
 
-fn Phone.send_and_wait(self, word: Str) {
-  @tab.type(field, word)
-  @tab.tap("Send")
-  expect not @tab.is_focused(field)
-  expect becomes_true(30s, () => verdict(@tab) != "")
+fn send_and_wait(phone: Screen, word: Str) {
+  phone.tab.type(field, word)
+  phone.tab.tap("Send")
+  expect not phone.tab.is_focused(field)
+  await_landing(phone.tab)
   wait(400ms)
 }
 
 test "floor 12 opens with the field, Send and the wanted words in view, and no keyboard" {
   (width, height) = each((844, 390), (568, 320), (740, 280), (932, 430))
   phone = open_phone(width, height, "/?floor=12")
-  phone.expect_strip()
-  for word in ["HIPS", "SUNG", "POND", "STAR"] { expect phone.strip_says(word) }
+  expect_strip(phone)
+  for word in ["HIPS", "SUNG", "POND", "STAR"] { expect strip_says(phone, word) }
   expect not phone.tab.is_focused(field)
 }
 
@@ -77,30 +61,29 @@ test "the largest and smallest phones have the strip, and show a machine with it
   (width, height) = each((956, 440), (533, 320), (1000, 450))
   phone = open_phone(width, height, "/?floor=12")
   tab = phone.tab
-  phone.expect_strip()
-  for word in ["HIPS", "SUNG", "POND", "STAR"] { expect phone.strip_says(word) }
+  expect_strip(phone)
+  for word in ["HIPS", "SUNG", "POND", "STAR"] { expect strip_says(phone, word) }
 
   tab.tap(machine(3))
   write(tab, "HOPS")
-  expect_uncovered(tab, width, height, ".machine[aria-expanded=true]")
-  sentence = css(".sentence", text: "From here, HOPS reaches Mr. Okoro as HIP, not HIPS.")
-  expect is_within(tab.bounding_box(sentence), phone.window)
-  expect is_within(tab.bounding_box(css("#note")), phone.window)
+  expect phone.shows(".machine[aria-expanded=true]") and phone.shows("#note", on: :notepad)
+  sentence = "From here, HOPS reaches Mr. Okoro as HIP, not HIPS."
+  expect phone.shows(".sentence", text: sentence, on: :notepad)
 }
 
 test "at 667 by 375, the strip stays put on night 1, and Hint can be scrolled clear of it" {
   phone = open_phone(667, 375, "/?night=1")
   tab = phone.tab
-  expect phone.strip_says("CLUCK") and phone.strip_says("WED")
+  expect strip_says(phone, "CLUCK") and strip_says(phone, "WED")
   half_way = (tab.bounding_box(css(".office")).height - 375.0) / 2.0
   for distance in [half_way, 2000.0] {
     top = tab.bounding_box(css(".office")).y
     phone.scroll(distance)
     expect tab.bounding_box(css(".office")).y < top
-    phone.expect_strip()
+    expect_strip(phone)
   }
 
-  expect phone.are_clear("[aria-label='Hint for Mr. Okoro']") == [true]
+  expect phone.shows("[aria-label='Hint for Mr. Okoro']")
   tab.tap("Hint for Mr. Okoro")
   expect tab.is_visible("Route for Mr. Okoro")
 }
@@ -113,9 +96,9 @@ test "at 844 by 390, each verdict comes to the strip, and a screen reader hears 
     ("HOUSE", "Pop! HUASI isn’t a word here, so the canister burst."),
     ("CHIPS", "Delivered! Mr. Okoro got HIPS."),
   ] {
-    phone.send_and_wait(word)
-    phone.expect_strip()
-    expect phone.strip_says(outcome) and tab.name_of(css("#word")) == field
+    send_and_wait(phone, word)
+    expect_strip(phone)
+    expect strip_says(phone, outcome) and tab.name_of(css("#word")) == field
     expect tab.count(role(:status), showing: outcome) == 1
     expect tab.attribute(css(".sender p", text: outcome), "aria-hidden") == "true"
   }
@@ -126,16 +109,17 @@ test "at 844 by 390, each verdict comes to the strip, and a screen reader hears 
 test "on a small phone, a refused word stays in the field, with the reason in the strip" {
   phone = open_phone(each(530, 568), 320, "/?floor=12")
   launch(phone.tab, "ZZZ")
-  phone.expect_strip()
-  expect phone.tab.value(field) == "ZZZ" and phone.strip_says("ZZZ isn’t in the office dictionary.")
-  expect phone.strip_says("STAR")
+  expect_strip(phone)
+  expect phone.tab.value(field) == "ZZZ"
+    and strip_says(phone, "ZZZ isn’t in the office dictionary.")
+  expect strip_says(phone, "STAR")
 
   // A reason and a verdict together make the strip as tall as it gets.
-  phone.send_and_wait("house")
+  send_and_wait(phone, "house")
   launch(phone.tab, "wwwwww")
-  phone.expect_strip()
-  expect phone.strip_says("WWWWWW isn’t in the office dictionary.")
-  expect phone.strip_says("Pop! HUASI isn’t a word here, so the canister burst.")
+  expect_strip(phone)
+  expect strip_says(phone, "WWWWWW isn’t in the office dictionary.")
+  expect strip_says(phone, "Pop! HUASI isn’t a word here, so the canister burst.")
 }
 
 test "every floor and night opens with the strip, and ends with its last verdict there" {
@@ -144,17 +128,17 @@ test "every floor and night opens with the strip, and ends with its last verdict
   phone = open_phone(width, height, "/?floor=1")
   for shift in day_shifts() + [Shift.night(1), Shift.night(2), Shift.night(3)] {
     orders = shift.floor().puzzle.orders
-    phone.expect_strip()
-    for order in orders { expect phone.strip_says(order.wanted.upper_ascii()) }
+    expect_strip(phone)
+    for order in orders { expect strip_says(phone, order.wanted.upper_ascii()) }
     for order in orders {
       launch(phone.tab, order.sample)
-      phone.land()
+      land(phone)
     }
 
-    phone.expect_strip()
+    expect_strip(phone)
     outcome = phone.tab.texts(css(".outcome")).join("")
-    expect verdict(phone.tab).starts_with(outcome) and phone.strip_says(outcome)
-    expect phone.are_clear(".finished a") == [true]
+    expect verdict(phone.tab).starts_with(outcome) and strip_says(phone, outcome)
+    expect phone.shows(".finished a", on: :notice)
     phone.tab.tap(css(".finished a"))
   }
 }
@@ -165,7 +149,7 @@ test "everything can be scrolled clear of the strip, which stays put" {
   phone = open_phone(width, height, "/?floor=12")
   store_moves(phone.tab, [:day(12)], four_hints + seven_words)
   launch(phone.tab, "wrong")
-  phone.land()
+  land(phone)
   launch(phone.tab, "two words")
 
   parts = ".machine, .wall, .orders li, .orders button, .slip li, .slip p, .recent button"
@@ -173,8 +157,8 @@ test "everything can be scrolled clear of the strip, which stays put" {
   expect phone.tab.count(css(".recent button")) == 7
   phone.scroll(-2000.0)
   for _ in 0..12 {
-    phone.expect_strip()
-    for i, is_clear in phone.are_clear(parts) {
+    expect_strip(phone)
+    for i, is_clear in phone.in_view(parts) {
       if is_clear { were_clear[i] = true }
     }
 
@@ -187,38 +171,38 @@ test "everything can be scrolled clear of the strip, which stays put" {
 }
 
 // The floors whose maze leaves less than the strip's 44 pixels were worked out by hand.
-data Screen { width: Int, height: Int, crowded_floors: List<Int> }
+data Crowding { width: Int, height: Int, crowded_floors: List<Int> }
 
-const screens = [
-  Screen { width: 1000, height: 450, crowded_floors: [] },
-  Screen { width: 530, height: 280, crowded_floors: [2, 5, 7, 8] },
-  Screen { width: 844, height: 390, crowded_floors: [] },
-  Screen { width: 932, height: 430, crowded_floors: [] },
-  Screen { width: 568, height: 320, crowded_floors: [2] },
-  Screen { width: 568, height: 280, crowded_floors: [2, 5, 7, 8] },
-  Screen { width: 844, height: 383, crowded_floors: [1, 2, 5, 6, 7, 8, 9, 10, 11, 12] },
-  Screen { width: 740, height: 280, crowded_floors: [1, 2, 3, 4, 5, 6, 7, 8, 9, 10, 11, 12] },
+const crowdings = [
+  Crowding { width: 1000, height: 450, crowded_floors: [] },
+  Crowding { width: 530, height: 280, crowded_floors: [2, 5, 7, 8] },
+  Crowding { width: 844, height: 390, crowded_floors: [] },
+  Crowding { width: 932, height: 430, crowded_floors: [] },
+  Crowding { width: 568, height: 320, crowded_floors: [2] },
+  Crowding { width: 568, height: 280, crowded_floors: [2, 5, 7, 8] },
+  Crowding { width: 844, height: 383, crowded_floors: [1, 2, 5, 6, 7, 8, 9, 10, 11, 12] },
+  Crowding { width: 740, height: 280, crowded_floors: [1, 2, 3, 4, 5, 6, 7, 8, 9, 10, 11, 12] },
 ]
 
 test "a flight is in full view, and the strip gives way only where both can't fit" {
   set_time_limit(4m)
-  screen = screens[each(0..screens.size)]
-  phone = open_phone(screen.width, screen.height, "/?floor=1")
+  crowding = crowdings[each(0..crowdings.size)]
+  phone = open_phone(crowding.width, crowding.height, "/?floor=1")
   for shift in day_shifts() {
     if shift != :day(1) { phone.tab.click("Up a floor") }
 
     // The page comes to the maze from above on one floor, and from below on the next.
     phone.scroll(if shift.number() % 2 == 0 { 2000.0 } else { -2000.0 })
     launch(phone.tab, shift.floor().puzzle.orders[0].sample)
-    expect not phone.are_clear(".inlet, .machine, .wall, .tile").has(false)
-    if screen.crowded_floors.has(shift.number()) {
-      expect phone.strip().y >= phone.window.height
+    expect phone.shows("{whole_maze}, .tile")
+    if crowding.crowded_floors.has(shift.number()) {
+      expect strip_box(phone).y >= phone.window.height
     } else {
-      phone.expect_strip()
+      expect_strip(phone)
     }
 
-    phone.land()
-    phone.expect_strip()
+    land(phone)
+    expect_strip(phone)
   }
 }
 
@@ -236,22 +220,21 @@ test "the signs on a sideways phone are no smaller than they've been" {
   phone = open_phone(width, height, "/")
   for i, floor in [1, 3, 12] {
     phone.tab.visit("/?floor={floor}")
-    expect phone.tab.bounding_boxes(css(".casing"))[0].width >= widths[i]
+    expect phone.sign_width() >= widths[i]
     launch(phone.tab, "house")
-    expect phone.tab.bounding_boxes(css(".casing"))[0].width >= widths[i]
+    expect phone.sign_width() >= widths[i]
   }
 }
 
 test "a touch screen has the strip just from 530 to 1000 wide and up to 450 high" {
   set_time_limit(120s)
-  tab = open_phone(844, 390, "/?floor=12").tab
+  var phone = open_phone(844, 390, "/?floor=12")
   for width in [529, 530, 567, 661, 761, 901, 933, 1000, 1001] {
     for height in [200, 280, 431, 450, 451] {
-      tab.resize(width, height)
-      window = BoundingBox { x: 0.0, y: 0.0, width: F64(width), height: F64(height) }
+      phone.resize(width, height)
       is_phone = 530 <= width <= 1000 and height <= 450
-      expect (tab.count(css(".sideways")) == 1) == is_phone
-      if is_phone { Phone { tab, window }.expect_strip() }
+      expect (phone.tab.count(css(".sideways")) == 1) == is_phone
+      if is_phone { expect_strip(phone) }
     }
   }
 }
@@ -266,18 +249,18 @@ test "no other device has the strip, and nor has a laptop's window that's as sma
 }
 
 test "turning the phone either way keeps what's typed, and leaves a notepad open" {
-  phone = open_phone(844, 390, "/?floor=6")
+  var phone = open_phone(844, 390, "/?floor=6")
   tab = phone.tab
-  tab.resize(390, 844)
+  phone.resize(390, 844)
   tab.type(field, "STR")
-  tab.resize(844, 390)
-  phone.expect_strip()
+  phone.resize(844, 390)
+  expect_strip(phone)
   expect tab.value(field) == "STR"
 
   tab.tap("Machine 3, clip first")
   tab.type("Word going in", "HA")
   for (width, height) in [(390, 844), (844, 390), (390, 844)] {
-    tab.resize(width, height)
+    phone.resize(width, height)
     expect tab.is_visible("Notepad for machine 3") and tab.value("Word going in") == "HA"
   }
 
@@ -287,26 +270,27 @@ test "turning the phone either way keeps what's typed, and leaves a notepad open
 
 test "after a turn either way, the chosen machine is brought into view" {
   set_time_limit(120s)
-  tab = open_phone(568, 320, "/?floor=12").tab
+  var phone = open_phone(568, 320, "/?floor=12")
+  tab = phone.tab
   tab.tap(machine(each(1, 3, 12)))
   for note in ["bag", "sprang", "drawer", "strip"] { write(tab, note) }
   for (width, height) in [(320, 568), (568, 320)] {
-    tab.scroll_by(css("html"), 0.0, 2000.0)
-    tab.resize(width, height)
+    phone.scroll(2000.0)
+    phone.resize(width, height)
     wait(400ms)
-    expect_uncovered(tab, width, height, ".machine[aria-expanded=true]")
+    expect phone.shows(".machine[aria-expanded=true]")
   }
 }
 
 test "after a turn either way, a flight is still in full view" {
   set_time_limit(120s)
   (long, short) = each((844, 390), (740, 280))
-  tab = open_phone(long, short, "/?floor=12").tab
-  launch(tab, "chips")
+  var phone = open_phone(long, short, "/?floor=12")
+  launch(phone.tab, "chips")
   for (width, height) in [(390, 740), (long, short)] {
-    tab.resize(width, height)
+    phone.resize(width, height)
     wait(400ms)
-    expect_uncovered(tab, width, height, ".inlet, .machine, .wall, .tile:not(.meddled)")
+    expect phone.shows("{whole_maze}, .tile:not(.meddled)")
   }
 }
 
@@ -317,7 +301,7 @@ test "whatever Tab goes to is clear of the strip" {
 
   // That's twelve machines, and then four Hints.
   for _ in 0..16 {
-    expect phone.are_clear(":focus") == [true]
+    expect phone.shows(":focus")
     phone.tab.press("tab")
   }
 

@@ -1,40 +1,38 @@
 // The word that's being typed can be read, in any window.
-import test_tabs { BoundingBox, BrowserTab, css, wait }
-import ./playing { expect_uncovered, field, is_within, launch, machine, open_sized, press_keys }
+import test_tabs { css, wait }
+import ./playing { field, is_flying, launch, machine, press_keys }
 import ./saves { four_hints, store_moves }
+import ./screen { Panel, Screen, open_screen, whole_maze }
 
 with test_tabs
 
-// The field holds this word, with none of it scrolled out, and its button is whole beside it.
-fn expect_readable(tab: BrowserTab, width: Int, height: Int, form: Str, word: Str) {
-  window = BoundingBox { x: 0.0, y: 0.0, width: F64(width), height: F64(height) }
-  input = css("{form} input")
+// The panel's field holds this word, with none of it scrolled out, and its button is whole beside
+// it.
+fn expect_readable(screen: Screen, panel: Panel, word: Str) {
+  (tab, input) = (screen.tab, css("{panel.selector} input"))
   expect tab.value(input).upper_ascii() == word and not tab.overflows_horizontally(input)
-  [typed, button] = tab.bounding_boxes(css("{form} input, {form} button"))
-    else panic("a form has a field and a button")
-  expect is_within(typed, window) and is_within(button, window)
+  keys = "{panel.selector} form :is(input, button)"
+  expect screen.shows(keys, on: panel)
+  [typed, button] = tab.bounding_boxes(css(keys)) else panic("a form has a field and a button")
   expect typed.y == button.y and typed.x + typed.width <= button.x
 }
 
-const word_form = ".sender form"
-const note_form = ".notepad form"
-
 test "in a split screen, the field shows a whole word" {
-  tab = open_sized(412, 390, is_touched: true, address: "/?floor=1")
-  tab.tap(field)
-  press_keys(tab, "stream")
-  expect_readable(tab, 412, 390, word_form, "STREAM")
+  screen = open_screen(412, 390, is_touched: true, address: "/?floor=1")
+  screen.tab.tap(field)
+  press_keys(screen.tab, "stream")
+  expect_readable(screen, :sender, "STREAM")
 }
 
 test "when a keyboard lowers a phone's window, the word and Send stay in view" {
-  tab = open_sized(360, 640, is_touched: true, address: "/?floor=1")
-  tab.tap(field)
-  press_keys(tab, "str")
-  tab.resize(360, 340)
+  var phone = open_screen(360, 640, is_touched: true, address: "/?floor=1")
+  phone.tab.tap(field)
+  press_keys(phone.tab, "str")
+  phone.resize(360, 340)
   wait(100ms)
-  expect_readable(tab, 360, 340, word_form, "STR")
-  press_keys(tab, "eam")
-  expect_readable(tab, 360, 340, word_form, "STREAM")
+  expect_readable(phone, :sender, "STR")
+  press_keys(phone.tab, "eam")
+  expect_readable(phone, :sender, "STREAM")
 }
 
 // These are the narrowest, and those on both sides of each change in the counter's layout.
@@ -45,20 +43,19 @@ type Typing = word | word_with_notepad_open | note
 test "in any window, and as it gets lower, the widest word is whole beside its button" {
   set_time_limit(4m)
   (is_touched, typing) = (each(true, false), each(Typing.all))
-  tab = open_sized(320, 1000, is_touched, "/?floor=12")
+  var screen = open_screen(320, 1000, is_touched, "/?floor=12")
+  tab = screen.tab
   store_moves(tab, [:day(12)], four_hints)
   if typing != :word { tab.click(machine(1)) }
-  form = if typing == :note { note_form } else { word_form }
-  tab.type(css("{form} input"), "wwwwww")
+  expect tab.count(css(".notepad")) == if typing == :word { 0 } else { 1 }
+  panel: Panel = if typing == :note { :notepad } else { :sender }
+  tab.type(css("{panel.selector} input"), "wwwwww")
   for width in widths {
     for height in [1000, 560, 400, 280] {
-      tab.resize(width, height)
+      screen.resize(width, height)
       wait(100ms)
-      expect_readable(tab, width, height, form, "WWWWWW")
-      expect not tab.overflows_horizontally(css("html"))
-      if typing == :word_with_notepad_open {
-        expect not tab.bounding_box(css(".keys")).overlaps(tab.bounding_box(css(".notepad")))
-      }
+      expect_readable(screen, panel, "WWWWWW")
+      expect not screen.scrolls_sideways()
     }
   }
 }
@@ -66,29 +63,29 @@ test "in any window, and as it gets lower, the widest word is whole beside its b
 test "a letter brings the field back from off the screen, or from under a notepad" {
   set_time_limit(120s)
   (width, height) = each((412, 390), (720, 780), (960, 400))
-  tab = open_sized(width, height, is_touched: false, address: "/?floor=12")
+  screen = open_screen(width, height, is_touched: false, address: "/?floor=12")
+  tab = screen.tab
   tab.click(machine(1))
   tab.focus(field)
-  tab.scroll_by(css("html"), 0.0, -2000.0)
+  screen.scroll(-2000.0)
   press_keys(tab, "c")
-  expect_readable(tab, width, height, word_form, "C")
-  expect not tab.bounding_box(css(".keys")).overlaps(tab.bounding_box(css(".notepad")))
+  expect tab.count(css(".notepad")) == 1
+  expect_readable(screen, :sender, "C")
 }
 
 test "a word that's typed in mid-flight is in view with the maze, when a keyboard lowers the window" {
   set_time_limit(120s)
   (width, high, low) = each((320, 568, 280), (360, 640, 340), (412, 800, 390))
-  tab = open_sized(width, high, is_touched: true, address: "/?floor=12")
-  tab.set_frame_rate(5)
+  var phone = open_screen(width, high, is_touched: true, address: "/?floor=12")
+  tab = phone.tab
   launch(tab, "chips")
   tab.tap(field)
-  tab.resize(width, low)
+  phone.resize(width, low)
   wait(200ms)
   for typed in ["", "STREAM"] {
     press_keys(tab, typed.lower_ascii())
-    expect tab.count(css(".letters")) == 1
-    expect_readable(tab, width, low, word_form, typed)
-    expect_uncovered(tab, width, low, ".inlet, .machine, .wall")
+    expect is_flying(tab) and phone.shows(whole_maze)
+    expect_readable(phone, :sender, typed)
   }
 }
 
@@ -101,9 +98,9 @@ test "the signs in a narrow window are no smaller than they've been" {
     (412, 390, [44.5, 41.2, 33.7]),
     (660, 600, [72.7, 67.3, 55.1]),
   )
-  tab = open_sized(width, height, is_touched: true, address: "/")
+  screen = open_screen(width, height, is_touched: true, address: "/")
   for i, floor in [1, 2, 12] {
-    tab.visit("/?floor={floor}")
-    expect tab.bounding_boxes(css(".casing"))[0].width >= least[i]
+    screen.tab.visit("/?floor={floor}")
+    expect screen.sign_width() >= least[i]
   }
 }

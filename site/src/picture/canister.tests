@@ -4,7 +4,7 @@ import ../playing { is_flying, launch, play }
 import ../rules/dictionary { Word, all_words }
 import ../rules/maze { Machine, Maze, Place, Trip }
 import ./drawing {
-  Drawing, Line, Screen, Spot, attribute_of, children, lines_of, marks, only, open_shift,
+  Direction, Drawing, Line, Spot, attribute_of, children, lines_of, marks, only, open_shift,
   read_drawing, spot_of,
 }
 
@@ -108,11 +108,11 @@ fn lines_marked(tab: BrowserTab, kind: Str) -> List<Line> {
 
 test "the flight that's shown is the real trip, by every tube and to every burst" with test_tabs {
   set_time_limit(480s)
-  (shift, screen) = each(
-    (Shift.day(each(1..=12)), Screen.laptop),
-    (each(Shift.day(6), Shift.day(11), Shift.night(1)), Screen.phone),
+  (shift, direction) = each(
+    (Shift.day(each(1..=12)), Direction.across),
+    (each(Shift.day(6), Shift.day(11), Shift.night(1)), Direction.down),
   )
-  tab = open_shift(shift, screen)
+  tab = open_shift(shift, direction)
   tab.set_frame_rate(10)
   (drawing, maze) = (read_drawing(tab), shift.floor().puzzle.maze)
 
@@ -141,7 +141,7 @@ test "the flight that's shown is the real trip, by every tube and to every burst
 test "the last hint gives a word that fills its order, by the tubes that it marks" with test_tabs {
   set_time_limit(120s)
   shift = each(Shift.day(each(1..=12)), Shift.night(1))
-  tab = open_shift(shift, :laptop)
+  tab = open_shift(shift, :across)
   (drawing, maze) = (read_drawing(tab), shift.floor().puzzle.maze)
   for row in children(tab, ".orders ul", "li") {
     for _ in 0..3 {

@@ -21,11 +21,12 @@ pub data Drawing {
   rooms: List<Mark> = [],
 }
 
-pub type Screen = laptop | phone
+// The tubes run across on a laptop, and down on a phone.
+pub type Direction = across | down
 
-pub fn open_shift(shift: Shift, screen: Screen) -> BrowserTab {
+pub fn open_shift(shift: Shift, direction: Direction) -> BrowserTab {
   tab = open_muted("/{shift.address()}")
-  if screen == :phone { tab.resize(360, 740) }
+  if direction == :down { tab.resize(360, 740) }
   tab
 }
 

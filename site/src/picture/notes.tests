@@ -1,10 +1,11 @@
 import json
 import test_tabs { BoundingBox, BrowserTab, css }
 import ../building/shift { Shift, day_shifts }
-import ../playing { Device, is_within, launch, machine, open_muted, open_on, play, write, write_on }
+import ../playing { Device, launch, machine, open_muted, open_on, play, write, write_on }
 import ../rules/dictionary { Word, all_words }
 import ../rules/maze { Maze, Trip }
 import ../saved_notes { Notebook }
+import ../screen { is_within }
 import ./drawing { children }
 
 with test_tabs

@@ -2,7 +2,7 @@ import test_tabs { css }
 import ../building/shift { Shift }
 import ../playing { orders }
 import ../rules/maze { Machine, Place }
-import ./drawing { Drawing, Line, Screen, Spot, open_shift, read_drawing }
+import ./drawing { Direction, Drawing, Line, Spot, open_shift, read_drawing }
 
 // All that's written on a machine. This doesn't use wording.stet, which it checks.
 fn signs(machine: Machine) -> Text {
@@ -27,11 +27,11 @@ test "followed from the inlet, the tubes that are drawn are the maze that words 
     with test_tabs {
   set_time_limit(120s)
   shift = each(Shift.day(each(1..=12)), Shift.night(each(each(1..=10), 999_999_999)))
-  screen = each(Screen.laptop, Screen.phone)
-  tab = open_shift(shift, screen)
+  direction = each(Direction.all)
+  tab = open_shift(shift, direction)
   (drawing, puzzle) = (read_drawing(tab), shift.floor().puzzle)
   inlet_tube = drawing.tube_from(drawing.inlet)
-  expect inlet_tube.degrees_at(drawing.inlet) == if screen == :phone { 90.0 } else { 0.0 }
+  expect inlet_tube.degrees_at(drawing.inlet) == if direction == :down { 90.0 } else { 0.0 }
 
   var spots = Map<Place, Spot>(), followed = List<Line>()
   var waiting: List<(Line, Place)> = [(inlet_tube, :machine(0))]
