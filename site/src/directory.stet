@@ -1,10 +1,9 @@
 // The board in the lobby, which lists the floors and the stars that have been earned on each.
 import widgets/dialog
 import ./building/shift { Shift, day_shifts }
-import ./counter/stars { Stars }
+import ./counter/stars { FloorStars }
 import ./game
 import ./progress
-import ./rules/logbook { most_stars }
 import ./sheet { Sheet }
 
 pub view Directory(on.close) {
@@ -47,8 +46,8 @@ view Listing(shift: Shift, on.pick) {
     <b>{shift.number()}</b>
     <span>
       {floor.title}
-      if logbook.first_open_desk(floor.puzzle) is none { <small class="done">" ✓ done"</small> }
+      if logbook.is_finished(floor.puzzle) { <small class="done">" ✓ done"</small> }
     </span>
-    <Stars lit={logbook.total_stars(floor.puzzle)} out_of={floor.puzzle.orders.size * most_stars}/>
+    <FloorStars logbook={logbook} puzzle={floor.puzzle}/>
   </a>
 }

@@ -44,10 +44,10 @@ pub live logbook = if @is_flying and @logbook_before is some(before) {
   progress.logbook_for(@shift)
 }
 
-pub live is_finished = @logbook.first_open_desk(@floor.puzzle) is none
+pub live is_finished = @logbook.is_finished(@floor.puzzle)
 
 pub live has_just_finished =
-  @is_finished and @logbook_before?.first_open_desk(@floor.puzzle) is not none
+  @is_finished and @logbook_before is some(before) and not before.is_finished(@floor.puzzle)
 
 pub fn clerk(desk: Size) -> Clerk { clerk_at(@shift.number(), desk) }
 

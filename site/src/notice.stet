@@ -1,14 +1,11 @@
 // The line above the tubes, which introduces a floor and later congratulates the player on it.
 import ./building/shift { Shift }
-import ./counter/stars { Stars }
+import ./counter/stars { FloorStars }
 import ./game
-import ./rules/logbook { most_stars }
 
 const confetti_count = 40
 
 pub view Notice() {
-  puzzle = game.floor.puzzle
-
   <div class="notice" class.is-news={game.has_just_finished}>
     if game.is_finished {
       <p class="finished">
@@ -19,7 +16,7 @@ pub view Notice() {
             "Every order is filled!"
           }
         </b>
-        <Stars lit={game.logbook.total_stars(puzzle)} out_of={puzzle.orders.size * most_stars}/>
+        <FloorStars logbook={game.logbook} puzzle={game.floor.puzzle}/>
         if game.shift.next() is some(next) {
           <a class="button brass" href={next.address()} autofocus={game.has_just_finished}>
             {invitation(next)}

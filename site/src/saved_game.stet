@@ -23,7 +23,7 @@ pub fn Progress.logbook_for(self, shift: Shift) -> Logbook {
 }
 
 pub fn Progress.is_finished(self, shift: Shift) -> Bool {
-  @logbook_for(shift).first_open_desk(shift.floor().puzzle) is none
+  @logbook_for(shift).is_finished(shift.floor().puzzle)
 }
 
 // Of the nights before the first fresh one, the player goes on with the one that they began last,

@@ -62,10 +62,11 @@ pub fn nickname(machine: Machine) -> Text {
   }
 }
 
-// This follows a machine's number, as in "Machine 3 will reverse the word."
-pub fn rule(machine: Machine) -> Text {
+// This follows a machine's number, as in "Machine 3 will reverse the word." A station's
+// sentence can be given a longer ending.
+pub fn rule(machine: Machine, ending: Str = ".") -> Text {
   match machine {
-    :station(change, _) => "will {deed(change)}."
+    :station(change, _) => "will {deed(change)}{ending}"
     :junction(question, _, _) => "asks: {asked(question)}"
   }
 }

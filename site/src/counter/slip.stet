@@ -1,9 +1,9 @@
 // The tracking slip, which tells the story of the latest canister.
 import ../game
-import ../rules/dictionary { Word }
-import ../rules/maze { Stop, Trip }
+import ../rules/maze { Stop }
 import ../wording
 import ./focus
+import ./verdict
 
 pub view Slip() {
   <section class="paper slip" tabindex="-1">
@@ -32,7 +32,7 @@ pub view Slip() {
       </p>
     }
     <p role="status" class.delivered={game.is_delivered}>
-      if game.landed_trip is some(trip) { {verdict(trip)} }
+      if game.landed_trip is some(trip) { {verdict.in_full(trip)} }
     </p>
   </section>
 }
@@ -53,36 +53,4 @@ view Entry(stop: Stop) {
       }
     }
   </li>
-}
-
-fn verdict(trip: Trip) -> Text {
-  if game.is_delivered and trip.ending is :arrived(desk, _) {
-    return "{outcome(trip)} {other_answers(desk, trip.word)}"
-  }
-
-  outcome(trip)
-}
-
-pub fn outcome(trip: Trip) -> Text {
-  match trip.ending {
-    :burst("") => "Pop! There wasn’t a letter left, so the canister burst."
-    :burst(scraps) => "Pop! {scraps.upper_ascii()} isn’t a word here, so the canister burst."
-    :arrived(desk, word) => {
-      (name, wanted) = (game.clerk(desk).title, game.floor.puzzle.orders[desk].wanted)
-      if not game.is_delivered {
-        "{name} got {word.upper_ascii()}, but asked for {wanted.upper_ascii()}."
-      } else {
-        "Delivered! {name} got {word.upper_ascii()}."
-      }
-    }
-  }
-}
-
-fn other_answers(desk: Size, sent: Word) -> Text {
-  others = game.floor.puzzle.other_answers(desk, sent).map(word => word.upper_ascii())
-  match others {
-    [] => "No other word would have done."
-    [only] => "{only} would have done too."
-    [.., last] => "{others[..others.size - 1].join(", ")} or {last} would have done too."
-  }
 }

@@ -1,7 +1,7 @@
 // On a phone the field can hide the desks and the slip, so this repeats what they say next to it.
 // It's empty during a flight, which needs the room, and a screen reader skips it.
 import ../game
-import ./slip { outcome }
+import ./verdict
 
 pub view Ticker() {
   if game.trip is none {
@@ -14,6 +14,8 @@ pub view Ticker() {
       }
     </p>
   } else if game.landed_trip is some(trip) {
-    <p class="outcome" class.delivered={game.is_delivered} aria-hidden="true">{outcome(trip)}</p>
+    <p class="outcome" class.delivered={game.is_delivered} aria-hidden="true">
+      {verdict.in_short(trip)}
+    </p>
   }
 }

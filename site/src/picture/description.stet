@@ -19,9 +19,9 @@ pub view Description() {
 
 fn described(machine: Machine) -> Text {
   match machine {
-    :station(change, next) => "will {wording.deed(change)}, and leads to {named(next)}."
-    :junction(question, yes, no) =>
-      "asks: {wording.asked(question)} Yes leads to {named(yes)}, and no to {named(no)}."
+    :station(_, next) => wording.rule(machine, ending: ", and leads to {named(next)}.")
+    :junction(_, yes, no) =>
+      "{wording.rule(machine)} Yes leads to {named(yes)}, and no to {named(no)}."
   }
 }
 

@@ -98,14 +98,14 @@ pub fn Logbook.is_filled(self, puzzle: Puzzle, desk: Size) -> Bool {
   @filled_by(puzzle, desk) is not none
 }
 
-pub fn Logbook.first_open_desk(self, puzzle: Puzzle) -> Size? {
-  claim (result is none) == every desk in 0..puzzle.orders.size { @is_filled(puzzle, desk) }
+pub fn Logbook.is_finished(self, puzzle: Puzzle) -> Bool {
+  claim result == every desk in 0..puzzle.orders.size { @is_filled(puzzle, desk) }
 
   for desk in 0..puzzle.orders.size {
-    if not @is_filled(puzzle, desk) { return desk }
+    if not @is_filled(puzzle, desk) { return false }
   }
 
-  none
+  true
 }
 
 pub fn Logbook.stars(self, puzzle: Puzzle, desk: Size) -> Int {

@@ -9,9 +9,9 @@ test "an order is credited to the first word that delivered it" {
   expect logbook.sent == ["pots", "grain", "train"]
   expect logbook.filled_by(small_puzzle(), 1) == "grain"
   expect logbook.filled_by(small_puzzle(), 0) is none
-  expect logbook.first_open_desk(small_puzzle()) == 0
+  expect not logbook.is_finished(small_puzzle())
   logbook.note_sent("rats")
-  expect logbook.first_open_desk(small_puzzle()) is none
+  expect logbook.is_finished(small_puzzle())
   expect logbook.total_stars(small_puzzle()) == 6
 }
 
