@@ -1,7 +1,7 @@
 import widgets/dialog
 import widgets/tooltips
 import ./counter/focus
-import ./counter/notepad { Notepad }
+import ./counter/notepad { NotepadPanel }
 import ./counter/orders { Orders }
 import ./counter/sender { Sender }
 import ./counter/slip { Slip }
@@ -12,19 +12,19 @@ import ./pencil
 import ./picture/board { Board }
 import ./picture/description { Description }
 import ./picture/layout { Layout }
-import ./progress
 import ./rules/dictionary { Word }
+import ./saves
 import ./sound
 
 // A player's progress is never cleared without their say-so.
-claim before progress.erase() { dialog.confirm returned true }
+claim before saves.erase_everything() { dialog.confirm returned true }
 
 // Nothing else writes to the browser's storage, and each of the others has a claim of its own.
 claim never uses Storage.set except [
-  progress.record,
-  progress.erase,
-  progress.write_note,
-  progress.erase_note,
+  saves.record,
+  saves.erase_everything,
+  saves.write_note,
+  saves.erase_note,
   sound.toggle_mute,
 ]
 
@@ -62,7 +62,7 @@ fn show_flight() {
 }
 
 fn send(word: Word) {
-  pencil.shut_notepad()
+  pencil.forget_choice()
   game.send(word)
   if focus.has_touch_keyboard { Window.focus("board") }
   Window.scroll_into_view("board")
@@ -75,7 +75,7 @@ fn send_note(word: Word) {
 }
 
 fn open_notepad(machine: Size) {
-  pencil.open_notepad(machine)
+  pencil.choose_machine(machine)
   Window.focus(if focus.has_touch_keyboard { "notepad" } else { "note" })
   show_notepad()
 }
@@ -99,7 +99,7 @@ fn show_notepad() {
 
 fn close_notepad() {
   machine = pencil.chosen_machine else return
-  pencil.shut_notepad()
+  pencil.forget_choice()
   Window.focus("machine-{machine}")
 }
 
@@ -147,7 +147,7 @@ view Page() {
         />
         <Slip/>
         if pencil.chosen_machine is some(machine) {
-          <Notepad
+          <NotepadPanel
             key={machine}
             machine={machine}
             on.write={show_new_note()}

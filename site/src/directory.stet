@@ -3,7 +3,7 @@ import widgets/dialog
 import ./building/shift { Shift, day_shifts }
 import ./counter/stars { FloorStars }
 import ./game
-import ./progress
+import ./saves
 import ./sheet { Sheet }
 
 pub view Directory(on.close) {
@@ -20,7 +20,7 @@ pub view Directory(on.close) {
     }
   }
 
-  night = progress.next_night()
+  night = saves.next_night()
 
   <Sheet title="Directory" on.close={on.close()}>
     <ul>
@@ -40,7 +40,7 @@ pub view Directory(on.close) {
 }
 
 view Listing(shift: Shift, on.pick) {
-  (floor, logbook) = (shift.floor(), progress.logbook_for(shift))
+  (floor, logbook) = (shift.floor(), saves.logbook_for(shift))
 
   <a href={shift.address()} aria-current={if shift == game.shift { "page" }} on.click={on.pick()}>
     <b>{shift.number()}</b>

@@ -3,7 +3,7 @@ import random
 import test_tabs { css, wait }
 import ./building/shift { day_shifts }
 import ./playing { Device, field, is_flying, launch, play }
-import ./saves { four_hints, seven_words, store_moves }
+import ./saving { four_hints, seven_words, store_moves }
 import ./screen { Screen, is_within, open_screen, whole_maze }
 
 with test_tabs

@@ -4,13 +4,13 @@ import ./building/clerks { Clerk, clerk_at }
 import ./building/shift { Posting, Shift }
 import ./flight { Flight }
 import ./hint_pace { HintPace }
-import ./progress
 import ./rules/dictionary { Word, is_listed }
 import ./rules/logbook { Logbook }
+import ./saves
 import ./sound { Noise }
 
 // This is settled once, so that finishing a floor doesn't whisk the player off it.
-var opening_shift = progress.opening_shift()
+var opening_shift = saves.opening_shift()
 
 pub live shift = Shift.from_query(router.query("floor"), router.query("night")) else @opening_shift
 live posting = Posting(@shift)
@@ -41,7 +41,7 @@ live logbook_before = @dispatch?.logbook_before
 pub live logbook = if @is_flying and @logbook_before is some(before) {
   before
 } else {
-  progress.logbook_for(@shift)
+  saves.logbook_for(@shift)
 }
 
 pub live is_finished = @logbook.is_finished(@floor.puzzle)
@@ -57,7 +57,7 @@ var hint_pace = HintPace()
 // apart.
 pub fn press_hint(desk: Size, time_stamp: F64) {
   at = time_stamp.round().to_int() else panic("a press has no time")
-  if @hint_pace.press(@shift, desk, at) { progress.record(@posting, :hint(desk)) }
+  if @hint_pace.press(@shift, desk, at) { saves.record(@posting, :hint(desk)) }
 }
 
 // Choosing a route isn't a move, and isn't saved.
@@ -74,7 +74,7 @@ task forget_route_on_hint_or_leaving {
 }
 
 pub fn start_over() {
-  progress.erase()
+  saves.erase_everything()
   @latest = none
   @hint_pace = HintPace()
   @opening_shift = :day(1)
@@ -87,10 +87,10 @@ pub action send(word: Word) {
   @latest = Dispatch {
     shift: @shift,
     flight: Flight(@floor, word),
-    logbook_before: progress.logbook_for(@shift),
+    logbook_before: saves.logbook_for(@shift),
   }
 
-  progress.record(@posting, :send(word))
+  saves.record(@posting, :send(word))
   sound.play(:whoosh)
   await fly()
 }

@@ -3,7 +3,7 @@ import test_tabs { css, wait }
 import ./playing {
   Device, await_landing, is_flying, launch, machine, open_sized, play, sentences, write,
 }
-import ./saves { four_hints, store_moves }
+import ./saving { four_hints, store_moves }
 import ./screen { Screen, is_within, open_screen, whole_maze }
 
 with test_tabs

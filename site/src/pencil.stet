@@ -1,8 +1,8 @@
-// The notes on this floor's machines, and which notepad is open.
+// The notes on this floor's machines, and the chosen machine, whose notepad is open.
 import ./building/shift { Shift }
 import ./game
-import ./progress
 import ./rules/note { Note, Outlook, outlook_for }
+import ./saves
 
 pub data Checked { key note: Note, outlook: Outlook }
 
@@ -10,7 +10,7 @@ pub data Checked { key note: Note, outlook: Outlook }
 pub live notes = List.filled_by(game.floor.puzzle.maze.machines.size, machine => checked(machine))
 
 fn checked(machine: Size) -> List<Checked> {
-  progress.notes_on(game.shift, machine)
+  saves.notes_on(game.shift, machine)
     .map(note => Checked { note, outlook: outlook_for(game.floor.puzzle, machine, note) })
 }
 
@@ -19,14 +19,14 @@ data Choice { shift: Shift, machine: Size }
 var choice: Choice? = none
 pub live chosen_machine = if @choice?.shift == game.shift { @choice?.machine } else { none }
 
-pub fn open_notepad(machine: Size) { @choice = Choice { shift: game.shift, machine } }
+pub fn choose_machine(machine: Size) { @choice = Choice { shift: game.shift, machine } }
 
-pub fn shut_notepad() { @choice = none }
+pub fn forget_choice() { @choice = none }
 
-task shut_notepad_on_leaving {
+task forget_choice_on_leaving {
   restart on game.shift
 
-  shut_notepad()
+  forget_choice()
 }
 
 pub fn Checked.sentence(self) -> Text? {

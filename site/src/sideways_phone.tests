@@ -2,7 +2,7 @@
 import test_tabs { BoundingBox, css, role, wait }
 import ./building/shift { Shift, day_shifts }
 import ./playing { Device, await_landing, field, launch, machine, open_on, verdict, write }
-import ./saves { four_hints, seven_words, store_moves }
+import ./saving { four_hints, seven_words, store_moves }
 import ./screen { Screen, open_screen, whole_maze }
 
 with test_tabs

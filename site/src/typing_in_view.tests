@@ -1,7 +1,7 @@
 // The word that's being typed can be read, in any window.
 import test_tabs { css, wait }
 import ./playing { field, is_flying, launch, machine, press_keys }
-import ./saves { four_hints, store_moves }
+import ./saving { four_hints, store_moves }
 import ./screen { Panel, Screen, open_screen, whole_maze }
 
 with test_tabs

@@ -4,7 +4,7 @@ import ../playing {
   Device, Press, await_landing, field, hints, launch, machine, notes, open_on, open_sized, orders,
   press, press_keys, sentences, slip, stars, verdict,
 }
-import ../saves { saved_logbook, store_moves }
+import ../saving { saved_logbook, store_moves }
 
 with test_tabs
 

@@ -3,15 +3,15 @@ import icons { Icon }
 import ../game
 import ../lookup { Lookup }
 import ../pencil { Checked }
-import ../progress
 import ../rules/dictionary { Word }
 import ../rules/maze { Place, entrance }
 import ../rules/note { Note }
 import ../rules/notepad { most_notes }
+import ../saves
 import ../wording
 import ./typing { read_note }
 
-pub view Notepad(machine: Size, on.write, on.send: Word, on.close) {
+pub view NotepadPanel(machine: Size, on.write, on.send: Word, on.close) {
   var typed = ""
   var complaint: Text? = none
   var looked_up: Note? = none
@@ -24,7 +24,7 @@ pub view Notepad(machine: Size, on.write, on.send: Word, on.close) {
   fn write() {
     match read_note(@typed) {
       :refused(reason) => @complaint = reason
-      :note(note) => if progress.write_note(game.shift, machine, note) {
+      :note(note) => if saves.write_note(game.shift, machine, note) {
         @typed = ""
         @complaint = none
         @written = note
@@ -36,7 +36,7 @@ pub view Notepad(machine: Size, on.write, on.send: Word, on.close) {
   }
 
   fn erase(note: Note) {
-    progress.erase_note(game.shift, machine, note)
+    saves.erase_note(game.shift, machine, note)
     clear_messages()
   }
 

@@ -3,7 +3,7 @@ import test_tabs { css, open_tab, wait }
 import ../playing {
   Device, Press, hints, launch, open_muted, open_on, orders, play, press, stars, verdict,
 }
-import ../saves { saved_logbook }
+import ../saving { saved_logbook }
 
 with test_tabs
 

@@ -37,7 +37,7 @@ pub fn erase_note(shift: Shift, machine: Size, note: Note) {
   @saved_notes.change(it => it.erase(shift, machine, note))
 }
 
-pub fn erase() {
+pub fn erase_everything() {
   @saved.set(Progress())
   @saved_notes.set(Notebook())
 }
