@@ -19,7 +19,8 @@ import ./sound
 // A player's progress is never cleared without their say-so.
 claim before saves.erase_everything() { dialog.confirm returned true }
 
-// Nothing else writes to the browser's storage, and each of the others has a claim of its own.
+// Nothing else writes to the browser's storage. A proof can't see which key a slot writes to, so
+// it's left to the tests that each of these leaves the others' saves alone.
 claim never uses Storage.set except [
   saves.record,
   saves.erase_everything,

@@ -45,6 +45,18 @@ test "a move adds to its own floor's logbook, and nothing else changes the save"
       + `"Floor 11":{"sent":["devil"],"hinted_desks":[2]}}}`
 }
 
+test "switching the sound saves just that, and leaves the game and the notes as they were" {
+  earlier_notes = `{"notepads":{"Floor 1":[[1,{"notes":["rats"]}]]}}`
+  tab = open_earlier_save("/?floor=1")
+  tab.store(:local, "meddling-tubes-notes", earlier_notes)
+  for is_muted in ["false", "true"] {
+    tab.click("Sound")
+    expect tab.stored(:local, "meddling-tubes-muted") == is_muted
+    expect tab.stored(:local, "meddling-tubes") == earlier_save
+    expect tab.stored(:local, "meddling-tubes-notes") == earlier_notes
+  }
+}
+
 test "a tab that hasn't heard of another's moves loses none of them" {
   tab = open_muted("/?floor=1")
   tab.store(:local, "meddling-tubes", earlier_save, is_heard: false)

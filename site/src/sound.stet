@@ -14,11 +14,7 @@ pub live is_muted = @saved_mute.value
 var audio: AudioContext? = none
 var noise_buffer: AudioBuffer? = none
 
-pub fn toggle_mute() {
-  claim before Storage.set(_, key, _) { key != "meddling-tubes" }
-
-  @saved_mute.set(not @is_muted)
-}
+pub fn toggle_mute() { @saved_mute.set(not @is_muted) }
 
 pub fn play(noise: Noise) {
   if @is_muted or not window.supports("AudioContext") { return }
