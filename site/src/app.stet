@@ -8,10 +8,10 @@ import ./counter/slip { Slip }
 import ./game
 import ./masthead { Masthead }
 import ./notice { Notice }
+import ./page_layout
 import ./pencil
 import ./picture/board { Board }
 import ./picture/description { Description }
-import ./picture/layout { Layout }
 import ./rules/dictionary { Word }
 import ./saves
 import ./sound
@@ -29,30 +29,14 @@ claim never uses Storage.set except [
   sound.toggle_mute,
 ]
 
-var layout = layout_for_window()
-
-fn layout_for_window() -> Layout {
-  if Window.matches_media("(max-width: 900px) and (orientation: portrait)") { :tall } else { :wide }
-}
-
-var is_sideways = is_phone_on_its_side()
-
-// There's no least height, since in some browsers the keyboard makes the window lower.
-fn is_phone_on_its_side() -> Bool {
-  Window.matches_media(
-    "(pointer: coarse) and (min-width: 530px) and (max-width: 1000px) and (max-height: 450px)"
-  )
-}
-
 // A new size moves everything on the page, so this scrolls back to what the player was watching.
 // Where there isn't room for all of it, the last scroll wins.
 task follow_window {
   loop {
     await Window.wait_for(["resize"])
-    was_sideways = @is_sideways
-    @layout = layout_for_window()
-    @is_sideways = is_phone_on_its_side()
-    if @is_sideways != was_sideways { show_notepad() }
+    was_sideways = page_layout.is_sideways
+    page_layout.fit_window()
+    if page_layout.is_sideways != was_sideways { show_notepad() }
     focus.show_field()
     show_flight()
   }
@@ -109,17 +93,19 @@ task show_desks_on_landing {
   run while game.landed_trip is not none
 
   await next_draw()
-  if @layout == :tall { Window.scroll_into_view("desks") }
+  if page_layout.current == :upright { Window.scroll_into_view("desks") }
   show_notepad()
 }
 
 view Page() {
-  corner = @layout.far_corner(game.floor.plan)
+  layout = page_layout.current
+  corner = layout.picture.far_corner(game.floor.plan)
   typing_field = if pencil.chosen_machine is none { "word" } else { "note" }
 
   <div
-    class="office light"
-    class.sideways={@is_sideways}
+    class="office light {layout.class}"
+    class.phone={layout.is_phone}
+    class.slim={page_layout.is_slim}
     on.keydown={focus.catch_letter(event, typing_field)}
     on.keydown.escape={close_notepad()}
   >
@@ -133,7 +119,7 @@ view Page() {
       <div class="stage" class.at-night={game.shift is :night(_)}>
         <Notice/>
         <div class="board" id="board" tabindex="-1">
-          <Board layout={@layout} on.choose={open_notepad(value)}/>
+          <Board layout={layout.picture} on.choose={open_notepad(value)}/>
           <div id="desks"></div>
         </div>
         <Description/>
@@ -142,7 +128,6 @@ view Page() {
         <Orders/>
         <Sender
           wants_focus={not focus.has_touch_keyboard}
-          is_strip={@is_sideways}
           on.send={send(value)}
           on.refuse={show_flight()}
         />

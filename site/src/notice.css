@@ -17,11 +17,6 @@ p { margin: 0 }
   font-size: 1.15rem;
 }
 
-/* On a phone the desks stay in view, so the way on comes down to the player until the next send. */
-@media (max-width: 900px) and (orientation: portrait) {
-  .is-news { position: sticky; top: 0; z-index: 1 }
-}
-
 .confetti { position: absolute; inset: 0; z-index: 1; overflow: hidden; pointer-events: none }
 i { position: absolute; top: -30px; width: 16px; height: 22px; background: var(--paper) }
 i:nth-child(3n) { background: #ffd95e }

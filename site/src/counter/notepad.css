@@ -8,8 +8,9 @@ label { color: var(--faded-ink); font-size: 0.95rem }
 input, form button { align-self: center; height: 30px; min-height: 0 }
 
 input {
+  --six-letters: 7.25rem;
   flex: 1;
-  min-width: 7.25rem;
+  min-width: var(--six-letters);
   padding-inline: 4px;
   border: 2px solid var(--faded-ink);
   color: var(--graphite);
@@ -50,11 +51,9 @@ li button:first-of-type { margin-inline-start: auto }
 }
 
 /* Here a sentence goes under its note. During a flight, the rule gives way to the newest one. */
-@media (max-width: 520px) and (orientation: portrait) {
-  li { flex-wrap: wrap; row-gap: 0 }
-  .sentence { order: 1; width: 100%; margin: -3px 0 3px }
-  :global(.in-flight) #rule { overflow: hidden; text-overflow: ellipsis; white-space: nowrap }
-}
+:global(.slim) li { flex-wrap: wrap; row-gap: 0 }
+:global(.slim) .sentence { order: 1; width: 100%; margin: -3px 0 3px }
+:global(.slim .in-flight) #rule { overflow: hidden; text-overflow: ellipsis; white-space: nowrap }
 
 /* A phone on its side has more width than height, so the rule and the field share a row. */
 :global(.sideways) .notepad {
@@ -72,11 +71,13 @@ li button:first-of-type { margin-inline-start: auto }
 :global(.sideways) header { display: contents }
 :global(.sideways) header button { grid-area: close }
 :global(.sideways) #rule { grid-area: rule; padding-block: 3px }
-:global(.sideways) form { grid-area: form; margin: 4px 0 }
-:global(.sideways) input { flex: none; width: 7.25rem }
+:global(.sideways) input { flex: none; width: var(--six-letters) }
 :global(.sideways) #note-complaint { grid-area: complaint }
 :global(.sideways) :is(ul, .blank) { grid-area: notes; max-height: 100% }
 :global(.sideways) .blank { padding-block: 3px }
+
+/* With a touch screen's field, these margins make the row just the --strip-height of layouts/sideways.css. */
+:global(.sideways) form { grid-area: form; margin: 4px 0 }
 
 /* A flight leaves room for that row alone, so the newest note, or a complaint, gets the rule's place. */
 :global(.sideways .in-flight) .notepad { grid-template: "notes form close" 100% / minmax(0, 1fr) auto auto }

@@ -21,33 +21,37 @@ input {
 .recent { display: flex; flex-wrap: wrap; gap: 0 10px; align-items: baseline; margin: 6px 0 0; color: var(--faded-ink); font-size: 0.9rem }
 .recent button { font-family: var(--font-typed); font-weight: bold }
 
-@media (max-width: 900px) and (orientation: portrait), (max-width: 660px) {
-  form { gap: 4px }
-  label { font-size: 0.9rem }
-  input, .keys button { height: 46px }
-}
+:global(:is(.upright, .one-column)) form { gap: 4px }
+:global(:is(.upright, .one-column)) label { font-size: 0.9rem }
+:global(:is(.upright, .one-column)) :is(input, .keys button) { height: 46px }
 
-@media (max-width: 900px) and (orientation: portrait) {
-  .recent { flex-wrap: nowrap; overflow-x: auto; white-space: nowrap }
+/* This panel has to stay within the --field-height of layouts/upright.css, so these words get one row. */
+:global(.upright) .recent { flex-wrap: nowrap; overflow-x: auto; white-space: nowrap }
 
-  /* A flight leaves no room for a taller field, so a complaint gets the label's place, and a scroll bar goes. */
-  :global(.in-flight) form:has([aria-invalid="true"]) label { position: absolute; clip-path: inset(50%); width: 1px; height: 1px; overflow: hidden }
-  :global(.in-flight) #complaint { font-size: 0.9rem }
-  :global(.in-flight) .recent { scrollbar-width: none }
-}
+/* A flight leaves no room for a taller field, so a complaint gets the label's place, and a scroll bar goes. */
+:global(.upright .in-flight) form:has([aria-invalid="true"]) label { position: absolute; clip-path: inset(50%); width: 1px; height: 1px; overflow: hidden }
+:global(.upright .in-flight) #complaint { font-size: 0.9rem }
+:global(.upright .in-flight) .recent { scrollbar-width: none }
 
 /* Here a verdict can take two lines. It gets the label's place, so that the desks stay in view. */
-@media (max-width: 520px) and (orientation: portrait) {
-  .has-verdict label { position: absolute; clip-path: inset(50%); width: 1px; height: 1px; overflow: hidden }
-}
+:global(.slim) .has-verdict label { position: absolute; clip-path: inset(50%); width: 1px; height: 1px; overflow: hidden }
 
 /* The strip is one row, with the ticker and any complaint beside the field. */
-:global(.sideways) .sender { display: grid; align-content: center; padding: 4px 15rem 4px 12px }
+:global(.sideways) .sender {
+  --keys-width: 13.5rem;
+
+  /* This leaves room for the padding above and below. */
+  --keys-height: calc(var(--strip-height) - 0.5rem);
+  display: grid;
+  align-content: center;
+  padding: 4px calc(var(--keys-width) + 1.5rem) 4px 12px;
+}
+
 :global(.sideways) form { gap: 0 }
 :global(.sideways) label { color: var(--faded-ink); font-size: 0.8rem; font-weight: normal; line-height: 1.1 }
-:global(.sideways) .keys { position: absolute; right: 12px; bottom: 4px; gap: 6px; width: 13.5rem }
-:global(.sideways) input { height: 2.25rem; min-height: 0; font-size: 1.5rem }
-:global(.sideways) .keys button { height: 2.25rem; min-height: 0; min-width: 0; font-size: 1.1rem }
+:global(.sideways) .keys { position: absolute; right: 12px; bottom: 4px; gap: 6px; width: var(--keys-width) }
+:global(.sideways) input { height: var(--keys-height); min-height: 0; font-size: 1.5rem }
+:global(.sideways) .keys button { height: var(--keys-height); min-height: 0; min-width: 0; font-size: 1.1rem }
 :global(.sideways) #complaint { font-size: 0.9rem; line-height: 1.2 }
 
 /* A verdict or a complaint gets the label's place. */

@@ -1,5 +1,6 @@
 // The form that a word is sent from.
 import ../game
+import ../page_layout
 import ../rules/dictionary { Word }
 import ./focus
 import ./ticker { Ticker }
@@ -7,7 +8,7 @@ import ./typing { read_typed }
 
 const most_recent_words = 7
 
-pub view Sender(wants_focus: Bool, is_strip: Bool, on.send: Word, on.refuse) {
+pub view Sender(wants_focus: Bool, on.send: Word, on.refuse) {
   var typed = ""
   var complaint: Text? = none
 
@@ -52,11 +53,11 @@ pub view Sender(wants_focus: Bool, is_strip: Bool, on.send: Word, on.refuse) {
       </div>
       <p id="complaint" role="alert">{@complaint else ""}</p>
     </form>
-    if not is_strip { <RecentWords on.pick={on.send(value)}/> }
+    if not page_layout.is_sideways { <RecentWords on.pick={on.send(value)}/> }
   </section>
 
   // A strip has no room for these, so they get a paper of their own.
-  if is_strip { <RecentWords is_apart={true} on.pick={on.send(value)}/> }
+  if page_layout.is_sideways { <RecentWords is_apart={true} on.pick={on.send(value)}/> }
 }
 
 view RecentWords(is_apart: Bool = false, on.pick: Word) {

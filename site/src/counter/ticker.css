@@ -6,8 +6,5 @@ p { display: none; margin: 0 0 4px; font-size: 0.9rem; line-height: 1.2 }
 .outcome { color: var(--red-ink); font-weight: bold }
 .outcome.delivered { color: var(--green-ink) }
 
-@media (max-width: 900px) and (orientation: portrait) {
-  p { display: flex }
-}
-
-:global(.sideways) p { display: flex; margin: 0 }
+:global(.phone) p { display: flex }
+:global(.sideways) p { margin: 0 }

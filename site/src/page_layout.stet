@@ -1,0 +1,40 @@
+// Picks the page's layout for the window. The page has it as a class, which is all that the style
+// sheets go by, and site/layouts has each one's rules.
+import ./picture/layout { Layout }
+
+pub table PageLayout | class: Literal  | is_phone: Bool | picture: Layout {
+  sideways           | "sideways"      | true           | :wide
+  upright            | "upright"       | true           | :tall
+  one_column         | "one-column"    | false          | :wide
+  two_columns        | "two-columns"   | false          | :wide
+  beside             | "beside"        | false          | :wide
+  three_columns      | "three-columns" | false          | :wide
+}
+
+// A window gets the first of these that it matches.
+table media_query(layout: PageLayout) -> Str {
+  // There's no least height, since in some browsers the keyboard makes the window lower.
+  :sideways      => "(pointer: coarse) and (min-width: 530px) and (max-width: 1000px) and (max-height: 450px)"
+  :upright       => "(max-width: 900px) and (orientation: portrait)"
+  :one_column    => "(max-width: 660px)"
+  :two_columns   => "(max-width: 1000px)"
+  :beside        => "(min-width: 1100px) and (min-aspect-ratio: 19 / 10)"
+  :three_columns => "all"
+}
+
+data Fit { layout: PageLayout, is_slim: Bool }
+
+var fit = measure()
+pub live current = @fit.layout
+pub live is_sideways = @current == :sideways
+
+// This is an upright phone on which a sentence can take two lines.
+pub live is_slim = @fit.is_slim
+
+pub fn fit_window() { @fit = measure() }
+
+fn measure() -> Fit {
+  layout = PageLayout.all.first_where(layout => Window.matches_media(media_query(layout)))
+    else panic("every window matches the last layout")
+  Fit { layout, is_slim: layout == :upright and Window.matches_media("(max-width: 520px)") }
+}
