@@ -42,10 +42,6 @@ nav, .tools { display: flex; gap: 6px; align-items: center; justify-content: cen
 .tools button:hover { background: #fff2 }
 :focus-visible { outline-color: var(--brass-light) }
 
-@media (max-width: 1180px) {
-  .tools span { position: absolute; clip-path: inset(50%); width: 1px; overflow: hidden }
-}
-
 @media (max-width: 760px) {
   header { grid-template-columns: 1fr auto; padding: 6px 10px }
   h1 { font-size: 1.05rem }

@@ -5,6 +5,7 @@ import ./directory { Directory }
 import ./game
 import ./help { Help }
 import ./lookup { Lookup }
+import ./page_layout
 import ./sound
 
 table Tool  | label: Str    | icon: icons.Drawing {
@@ -34,7 +35,8 @@ pub view Masthead() {
     <div class="tools">
       for tool in Tool.all {
         <button aria-haspopup="dialog" on.click={@open_tool = tool}>
-          <Icon name={tool.icon}/><span>{tool.label}</span>
+          <Icon name={tool.icon}/>
+          <span class.sr-only={not page_layout.has_room_for_tool_names}>{tool.label}</span>
         </button>
       }
       <button

@@ -22,7 +22,7 @@ table media_query(layout: PageLayout) -> Str {
   :three_columns => "all"
 }
 
-data Fit { layout: PageLayout, is_slim: Bool }
+data Fit { layout: PageLayout, is_slim: Bool, has_room_for_tool_names: Bool }
 
 var fit = measure()
 pub live current = @fit.layout
@@ -31,10 +31,17 @@ pub live is_sideways = @current == :sideways
 // This is an upright phone on which a sentence can take two lines.
 pub live is_slim = @fit.is_slim
 
+// Without it, the masthead shows just their icons.
+pub live has_room_for_tool_names = @fit.has_room_for_tool_names
+
 pub fn fit_window() { @fit = measure() }
 
 fn measure() -> Fit {
   layout = PageLayout.all.first_where(layout => Window.matches_media(media_query(layout)))
     else panic("every window matches the last layout")
-  Fit { layout, is_slim: layout == :upright and Window.matches_media("(max-width: 520px)") }
+  Fit {
+    layout,
+    is_slim: layout == :upright and Window.matches_media("(max-width: 520px)"),
+    has_room_for_tool_names: not Window.matches_media("(max-width: 1180px)"),
+  }
 }

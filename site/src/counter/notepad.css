@@ -82,7 +82,6 @@ li button:first-of-type { margin-inline-start: auto }
 /* A flight leaves room for that row alone, so the newest note, or a complaint, gets the rule's place. */
 :global(.sideways .in-flight) .notepad { grid-template: "notes form close" 100% / minmax(0, 1fr) auto auto }
 :global(.sideways .in-flight) :is(#rule, li:has(.sentence) b) { display: none }
-:global(.sideways .in-flight) label { position: absolute; clip-path: inset(50%); width: 1px; height: 1px; overflow: hidden }
 :global(.sideways .in-flight) #note-complaint { grid-area: notes }
 :global(.sideways .in-flight) .notepad:has([aria-invalid="true"]) :is(ul, .blank) { visibility: hidden }
 :global(.sideways .in-flight) li { min-height: var(--strip-height); border: 0; font-size: 0.8rem }

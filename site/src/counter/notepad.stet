@@ -2,6 +2,7 @@
 import icons { Icon }
 import ../game
 import ../lookup { Lookup }
+import ../page_layout
 import ../pencil { Checked }
 import ../rules/dictionary { Word }
 import ../rules/maze { Place, entrance }
@@ -61,7 +62,9 @@ pub view NotepadPanel(machine: Size, on.write, on.send: Word, on.close) {
       </button>
     </header>
     <form on.submit={write()}>
-      <label for="note">"Word going in"</label>
+      <label for="note" class.sr-only={page_layout.is_sideways and game.is_flying}>
+        "Word going in"
+      </label>
       <input
         id="note"
         value={edit @typed}

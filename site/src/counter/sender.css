@@ -28,13 +28,9 @@ input {
 /* This panel has to stay within the --field-height of layouts/upright.css, so these words get one row. */
 :global(.upright) .recent { flex-wrap: nowrap; overflow-x: auto; white-space: nowrap }
 
-/* A flight leaves no room for a taller field, so a complaint gets the label's place, and a scroll bar goes. */
-:global(.upright .in-flight) form:has([aria-invalid="true"]) label { position: absolute; clip-path: inset(50%); width: 1px; height: 1px; overflow: hidden }
+/* A flight leaves no room for a taller panel, so a complaint is no larger than the label, and a scroll bar goes. */
 :global(.upright .in-flight) #complaint { font-size: 0.9rem }
 :global(.upright .in-flight) .recent { scrollbar-width: none }
-
-/* Here a verdict can take two lines. It gets the label's place, so that the desks stay in view. */
-:global(.slim) .has-verdict label { position: absolute; clip-path: inset(50%); width: 1px; height: 1px; overflow: hidden }
 
 /* The strip is one row, with the ticker and any complaint beside the field. */
 :global(.sideways) .sender {
@@ -53,12 +49,3 @@ input {
 :global(.sideways) input { height: var(--keys-height); min-height: 0; font-size: 1.5rem }
 :global(.sideways) .keys button { height: var(--keys-height); min-height: 0; min-width: 0; font-size: 1.1rem }
 :global(.sideways) #complaint { font-size: 0.9rem; line-height: 1.2 }
-
-/* A verdict or a complaint gets the label's place. */
-:global(.sideways) :is(.has-verdict, form:has([aria-invalid="true"])) label {
-  position: absolute;
-  clip-path: inset(50%);
-  width: 1px;
-  height: 1px;
-  overflow: hidden;
-}

@@ -29,10 +29,12 @@ pub view Sender(wants_focus: Bool, on.send: Word, on.refuse) {
     }
   }
 
-  <section class="paper sender" class.has-verdict={game.landed_trip is not none}>
+  <section class="paper sender">
     <Ticker/>
     <form on.submit={submit()}>
-      <label for="word">"Type a word that will arrive as a desk wants it"</label>
+      <label for="word" class.sr-only={label_gives_way(@complaint is not none)}>
+        "Type a word that will arrive as a desk wants it"
+      </label>
       <div class="keys">
         <input
           id="word"
@@ -58,6 +60,17 @@ pub view Sender(wants_focus: Bool, on.send: Word, on.refuse) {
 
   // A strip has no room for these, so they get a paper of their own.
   if page_layout.is_sideways { <RecentWords is_apart={true} on.pick={on.send(value)}/> }
+}
+
+// On a phone, a verdict or a complaint takes the label's place where a taller panel would hide the
+// desks or a flight.
+fn label_gives_way(has_complaint: Bool) -> Bool {
+  has_verdict = game.landed_trip is not none
+  match page_layout.current {
+    :sideways => has_verdict or has_complaint
+    :upright => (has_verdict and page_layout.is_slim) or (has_complaint and game.is_flying)
+    else => false
+  }
 }
 
 view RecentWords(is_apart: Bool = false, on.pick: Word) {

@@ -1,4 +1,4 @@
-import test_tabs { css }
+import test_tabs { BrowserTab, css }
 import ../playing { Device, field, launch, open_muted, open_on, play, slip }
 
 test "the form sends the shortest, the longest and unusual words, in any letters" with test_tabs {
@@ -38,3 +38,26 @@ test "the field has the focus by itself just where there's no touch keyboard" wi
     expect tab.is_focused(field) != device.is_touched
   }
 }
+
+test "on a phone, the label gives its place to a verdict or a complaint that needs it"
+    with test_tabs {
+  // These are before a word is sent, after a refusal, after one in mid-flight, and with a verdict.
+  (device, expected) = each(
+    (Device.phone, [false, false, true, true]),
+    (Device.tablet, [false, false, true, false]),
+    (Device.phone_on_its_side, [false, true, true, true]),
+    (Device.laptop, [false, false, false, false]),
+  )
+  tab = open_on(device, "/")
+  expect is_label_hidden(tab) == expected[0]
+  launch(tab, "zzz")
+  expect is_label_hidden(tab) == expected[1]
+  launch(tab, "pots")
+  expect not is_label_hidden(tab)
+  launch(tab, "zzz")
+  expect is_label_hidden(tab) == expected[2]
+  play(tab, "pots")
+  expect is_label_hidden(tab) == expected[3] and tab.name_of(css("#word")) == field
+}
+
+fn is_label_hidden(tab: BrowserTab) -> Bool { tab.bounding_box(css(".sender label")).width <= 1.0 }
