@@ -1,11 +1,12 @@
 import widgets/dialog
 import widgets/tooltips
-import ./counter/focus
 import ./counter/notepad { NotepadPanel }
 import ./counter/orders { Orders }
 import ./counter/sender { Sender }
 import ./counter/slip { Slip }
+import ./focus
 import ./game
+import ./ids
 import ./masthead { Masthead }
 import ./notice { Notice }
 import ./page_layout
@@ -43,31 +44,30 @@ task follow_window {
 }
 
 fn show_flight() {
-  if game.is_flying { Window.scroll_into_view("board") }
+  if game.is_flying { Window.scroll_into_view(ids.board) }
 }
 
 fn send(word: Word) {
   pencil.forget_choice()
   game.send(word)
-  if focus.has_touch_keyboard { Window.focus("board") }
-  Window.scroll_into_view("board")
+  focus.after_sending()
+  Window.scroll_into_view(ids.board)
 }
 
-// The button that was pressed goes with the notepad, so a mouse gets the field back.
 fn send_note(word: Word) {
-  if not focus.has_touch_keyboard { Window.focus("word") }
+  focus.before_sending_note()
   send(word)
 }
 
 fn open_notepad(machine: Size) {
   pencil.choose_machine(machine)
-  Window.focus(if focus.has_touch_keyboard { "notepad" } else { "note" })
+  focus.after_opening_notepad()
   show_notepad()
 }
 
 fn show_new_note() {
-  if focus.has_touch_keyboard { Window.focus("notepad") }
-  Window.scroll("notes", 0, 0)
+  focus.after_writing_note()
+  Window.scroll(ids.note_list, 0, 0)
   show_notepad()
 }
 
@@ -75,17 +75,17 @@ fn show_new_note() {
 fn show_notepad() {
   machine = pencil.chosen_machine else return
   if game.is_flying {
-    Window.scroll_into_view("board")
+    Window.scroll_into_view(ids.board)
   } else {
-    Window.scroll_into_view("machine-{machine}")
-    Window.scroll_into_view("notepad")
+    Window.scroll_into_view(ids.machine(machine))
+    Window.scroll_into_view(ids.notepad)
   }
 }
 
 fn close_notepad() {
   machine = pencil.chosen_machine else return
   pencil.forget_choice()
-  Window.focus("machine-{machine}")
+  focus.after_closing_notepad(machine)
 }
 
 // The page may have moved during the flight, and it moves again if the floor has been finished.
@@ -93,20 +93,19 @@ task show_desks_on_landing {
   run while game.landed_trip is not none
 
   await next_draw()
-  if page_layout.current == :upright { Window.scroll_into_view("desks") }
+  if page_layout.current == :upright { Window.scroll_into_view(ids.desks) }
   show_notepad()
 }
 
 view Page() {
   layout = page_layout.current
   corner = layout.picture.far_corner(game.floor.plan)
-  typing_field = if pencil.chosen_machine is none { "word" } else { "note" }
 
   <div
     class="office light {layout.class}"
     class.phone={layout.is_phone}
     class.slim={page_layout.is_slim}
-    on.keydown={focus.catch_letter(event, typing_field)}
+    on.keydown={focus.catch_letter(event)}
     on.keydown.escape={close_notepad()}
   >
     <title>"{game.shift.name()} · The Meddling Message Tubes"</title>
@@ -118,16 +117,15 @@ view Page() {
     >
       <div class="stage" class.at-night={game.shift is :night(_)}>
         <Notice/>
-        <div class="board" id="board" tabindex="-1">
+        <div class="board" id={ids.board} tabindex="-1">
           <Board layout={layout.picture} on.choose={open_notepad(value)}/>
-          <div id="desks"></div>
+          <div id={ids.desks}></div>
         </div>
         <Description/>
       </div>
       <div class="counter">
         <Orders/>
         <Sender
-          wants_focus={not focus.has_touch_keyboard}
           on.send={send(value)}
           on.refuse={show_flight()}
         />

@@ -1,6 +1,7 @@
 // The line above the tubes, which introduces a floor and later congratulates the player on it.
 import ./building/shift { Shift }
 import ./counter/stars { FloorStars }
+import ./focus
 import ./game
 
 const confetti_count = 40
@@ -18,7 +19,7 @@ pub view Notice() {
         </b>
         <FloorStars logbook={game.logbook} puzzle={game.floor.puzzle}/>
         if game.shift.next() is some(next) {
-          <a class="button brass" href={next.address()} autofocus={game.has_just_finished}>
+          <a class="button brass" href={next.address()} autofocus={focus.goes_to_next_floor_link}>
             {invitation(next)}
           </a>
         }

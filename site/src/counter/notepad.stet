@@ -1,6 +1,7 @@
 // The chosen machine's notepad.
 import icons { Icon }
 import ../game
+import ../ids
 import ../lookup { Lookup }
 import ../page_layout
 import ../pencil { Checked }
@@ -48,7 +49,7 @@ pub view NotepadPanel(machine: Size, on.write, on.send: Word, on.close) {
 
   <section
     class="paper notepad"
-    id="notepad"
+    id={ids.notepad}
     tabindex="-1"
     aria-label="Notepad for machine {machine + 1}"
   >
@@ -62,11 +63,11 @@ pub view NotepadPanel(machine: Size, on.write, on.send: Word, on.close) {
       </button>
     </header>
     <form on.submit={write()}>
-      <label for="note" class.sr-only={page_layout.is_sideways and game.is_flying}>
+      <label for={ids.note_field} class.sr-only={page_layout.is_sideways and game.is_flying}>
         "Word going in"
       </label>
       <input
-        id="note"
+        id={ids.note_field}
         value={edit @typed}
         on.input={clear_messages()}
         aria-invalid={@complaint is not none}
@@ -80,7 +81,7 @@ pub view NotepadPanel(machine: Size, on.write, on.send: Word, on.close) {
     </form>
     <p id="note-complaint" role="alert">{@complaint else ""}</p>
     <p class="sr-only" role="status">{@announced?.sentence() else ""}</p>
-    <ul id="notes" aria-label="Notes, newest first">
+    <ul id={ids.note_list} aria-label="Notes, newest first">
       for checked in pencil.notes[machine] {
         note = checked.note
         <Row checked={checked} is_announced={note == @written}>

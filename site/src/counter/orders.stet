@@ -1,8 +1,8 @@
 // The list of what each desk wants.
+import ../focus
 import ../game
 import ../rules/logbook { most_stars }
 import ../rules/puzzle { Order }
-import ./focus
 import ./stars { Stars }
 
 pub view Orders() {

@@ -1,14 +1,15 @@
 // The form that a word is sent from.
+import ../focus
 import ../game
+import ../ids
 import ../page_layout
 import ../rules/dictionary { Word }
-import ./focus
 import ./ticker { Ticker }
 import ./typing { read_typed }
 
 const most_recent_words = 7
 
-pub view Sender(wants_focus: Bool, on.send: Word, on.refuse) {
+pub view Sender(on.send: Word, on.refuse) {
   var typed = ""
   var complaint: Text? = none
 
@@ -32,12 +33,12 @@ pub view Sender(wants_focus: Bool, on.send: Word, on.refuse) {
   <section class="paper sender">
     <Ticker/>
     <form on.submit={submit()}>
-      <label for="word" class.sr-only={label_gives_way(@complaint is not none)}>
+      <label for={ids.word_field} class.sr-only={label_gives_way(@complaint is not none)}>
         "Type a word that will arrive as a desk wants it"
       </label>
       <div class="keys">
         <input
-          id="word"
+          id={ids.word_field}
           value={edit @typed}
           on.input={
             @complaint = none
@@ -45,7 +46,7 @@ pub view Sender(wants_focus: Bool, on.send: Word, on.refuse) {
           }
           aria-invalid={@complaint is not none}
           aria-describedby="complaint"
-          autofocus={wants_focus}
+          autofocus={focus.starts_in_field}
           autocomplete="off"
           autocapitalize="characters"
           spellcheck="false"

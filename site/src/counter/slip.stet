@@ -1,8 +1,8 @@
 // The tracking slip, which tells the story of the latest canister.
+import ../focus
 import ../game
 import ../rules/maze { Stop }
 import ../wording
-import ./focus
 import ./verdict
 
 pub view Slip() {

@@ -1,5 +1,6 @@
 // The stations and the junctions.
 import ../building/plan { Site }
+import ../ids
 import ../rules/maze { Machine }
 import ../rules/spelling { Change, Question }
 import ../wording { capital }
@@ -18,7 +19,7 @@ pub view MachinePicture(
   has_tip = chosen is none
 
   <g
-    id="machine-{index}"
+    id={ids.machine(index)}
     class="machine"
     class.busy={is_busy}
     transform={layout.point(site.cell).translation()}

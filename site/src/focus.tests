@@ -1,10 +1,10 @@
 // Where the keys go after a button has been pressed.
 import test_tabs { BrowserTab, css, wait }
-import ../playing {
+import ./playing {
   Device, Press, await_landing, field, hints, launch, machine, notes, open_on, open_sized, orders,
   press, press_keys, sentences, slip, stars, verdict,
 }
-import ../saving { saved_logbook, store_moves }
+import ./saving { saved_logbook, store_moves }
 
 with test_tabs
 
