@@ -1,3 +1,4 @@
+// Puts the page together, and passes on what the player does to the parts that act on it.
 import widgets/dialog
 import widgets/tooltips
 import ./counter/notepad { NotepadPanel }
@@ -15,6 +16,7 @@ import ./picture/board { Board }
 import ./picture/description { Description }
 import ./rules/dictionary { Word }
 import ./saves
+import ./scrolling
 import ./sound
 
 // A player's progress is never cleared without their say-so.
@@ -30,28 +32,20 @@ claim never uses Storage.set except [
   sound.toggle_mute,
 ]
 
-// A new size moves everything on the page, so this scrolls back to what the player was watching.
-// Where there isn't room for all of it, the last scroll wins.
 task follow_window {
   loop {
     await Window.wait_for(["resize"])
     was_sideways = page_layout.is_sideways
     page_layout.fit_window()
-    if page_layout.is_sideways != was_sideways { show_notepad() }
-    focus.show_field()
-    show_flight()
+    scrolling.after(if page_layout.is_sideways == was_sideways { :resize } else { :turn })
   }
-}
-
-fn show_flight() {
-  if game.is_flying { Window.scroll_into_view(ids.board) }
 }
 
 fn send(word: Word) {
   pencil.forget_choice()
   game.send(word)
   focus.after_sending()
-  Window.scroll_into_view(ids.board)
+  scrolling.after(:sending)
 }
 
 fn send_note(word: Word) {
@@ -62,39 +56,18 @@ fn send_note(word: Word) {
 fn open_notepad(machine: Size) {
   pencil.choose_machine(machine)
   focus.after_opening_notepad()
-  show_notepad()
+  scrolling.after(:choosing)
 }
 
 fn show_new_note() {
   focus.after_writing_note()
-  Window.scroll(ids.note_list, 0, 0)
-  show_notepad()
-}
-
-// A flight comes first, and the page moves on to the notepad once that has landed.
-fn show_notepad() {
-  machine = pencil.chosen_machine else return
-  if game.is_flying {
-    Window.scroll_into_view(ids.board)
-  } else {
-    Window.scroll_into_view(ids.machine(machine))
-    Window.scroll_into_view(ids.notepad)
-  }
+  scrolling.after(:writing)
 }
 
 fn close_notepad() {
   machine = pencil.chosen_machine else return
   pencil.forget_choice()
   focus.after_closing_notepad(machine)
-}
-
-// The page may have moved during the flight, and it moves again if the floor has been finished.
-task show_desks_on_landing {
-  run while game.landed_trip is not none
-
-  await next_draw()
-  if page_layout.current == :upright { Window.scroll_into_view(ids.desks) }
-  show_notepad()
 }
 
 view Page() {
@@ -125,10 +98,7 @@ view Page() {
       </div>
       <div class="counter">
         <Orders/>
-        <Sender
-          on.send={send(value)}
-          on.refuse={show_flight()}
-        />
+        <Sender on.send={send(value)}/>
         <Slip/>
         if pencil.chosen_machine is some(machine) {
           <NotepadPanel

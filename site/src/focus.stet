@@ -52,11 +52,10 @@ pub fn catch_letter(press: KeyEvent) {
   }
 }
 
-// Scrolls to whichever field is being typed in. Its button is level with it.
-pub fn show_field() {
-  for (id, is_focused) in Window.find("#{ids.word_field}, #{ids.note_field}", "id") {
-    if is_focused { Window.scroll_into_view(id) }
-  }
+// The id of the field that has the focus, if either has.
+pub fn field_in_use() -> Text? {
+  Window.find("#{ids.word_field}, #{ids.note_field}", "id")
+    .first_where(((_, is_focused)) => is_focused)?.0
 }
 
 // Window.focus would scroll, and so could hide a flight, or the route that a hint has just marked.

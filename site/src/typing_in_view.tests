@@ -89,6 +89,24 @@ test "a word that's typed in mid-flight is in view with the maze, when a keyboar
   }
 }
 
+test "where a flight and the field can't both fit, only typing a letter shows the field" {
+  var phone = open_screen(740, 280, is_touched: true, address: "/?floor=12")
+  tab = phone.tab
+  launch(tab, "chips")
+  expect phone.shows(whole_maze)
+  press_keys(tab, "z")
+  expect_readable(phone, :sender, "Z")
+
+  // Z is refused.
+  tab.press("enter")
+  expect phone.shows(whole_maze)
+  press_keys(tab, "z")
+  expect_readable(phone, :sender, "ZZ")
+  phone.resize(741, 280)
+  wait(200ms)
+  expect is_flying(tab) and phone.shows(whole_maze)
+}
+
 // These are a station's widths on floors 1, 2 and 12, in pixels, from when the counter had two
 // columns.
 test "the signs in a narrow window are no smaller than they've been" {

@@ -4,12 +4,13 @@ import ../game
 import ../ids
 import ../page_layout
 import ../rules/dictionary { Word }
+import ../scrolling
 import ./ticker { Ticker }
 import ./typing { read_typed }
 
 const most_recent_words = 7
 
-pub view Sender(on.send: Word, on.refuse) {
+pub view Sender(on.send: Word) {
   var typed = ""
   var complaint: Text? = none
 
@@ -20,7 +21,7 @@ pub view Sender(on.send: Word, on.refuse) {
     match read_typed(@typed) {
       :refused(reason) => {
         @complaint = reason
-        on.refuse()
+        scrolling.after(:refusal)
       }
       :word(word) => {
         @typed = ""
@@ -42,7 +43,7 @@ pub view Sender(on.send: Word, on.refuse) {
           value={edit @typed}
           on.input={
             @complaint = none
-            focus.show_field()
+            scrolling.after(:typing)
           }
           aria-invalid={@complaint is not none}
           aria-describedby="complaint"
