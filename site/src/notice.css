@@ -2,6 +2,7 @@
 p { margin: 0 }
 .remark { color: #e9e2cc; font-size: 1.05rem; font-style: italic; text-align: center }
 
+/* layouts/upright.css scrolls a machine clear of this, so keep its margin in step with this height. */
 .finished {
   z-index: 1;
   display: flex;

@@ -1,5 +1,5 @@
-// Picks the page's layout for the window. The page has it as a class, which is all that the style
-// sheets go by, and site/layouts has each one's rules.
+// Picks the page's layout for the window. The page has it as a class, so no style sheet repeats
+// these media queries. site/layouts has each layout's rules.
 import ./picture/layout { Layout }
 
 pub table PageLayout | class: Literal  | is_phone: Bool | picture: Layout {
