@@ -11,15 +11,25 @@ pub table PageLayout | class: Literal  | is_phone: Bool | picture: Layout {
   three_columns      | "three-columns" | false          | :wide
 }
 
-// A window gets the first of these that it matches.
-table media_query(layout: PageLayout) -> Str {
-  // There's no least height, since in some browsers the keyboard makes the window lower.
-  :sideways      => "(pointer: coarse) and (min-width: 530px) and (max-width: 1000px) and (max-height: 450px)"
-  :upright       => "(max-width: 900px) and (orientation: portrait)"
-  :one_column    => "(max-width: 660px)"
-  :two_columns   => "(max-width: 1000px)"
-  :beside        => "(min-width: 1100px) and (min-aspect-ratio: 19 / 10)"
-  :three_columns => "all"
+// A window gets the first of these that suits it.
+fn suits_window(layout: PageLayout) -> Bool {
+  match layout {
+    // There's no least height, since in some browsers the keyboard makes the window lower.
+    :sideways => Window.matches_media(
+      "(pointer: coarse) and (min-width: 530px) and (max-width: 1000px) and (max-height: 450px)"
+    )
+    :upright => Window.matches_media("(max-width: 900px) and (orientation: portrait)")
+    :one_column => Window.matches_media("(max-width: 660px)")
+    :two_columns => Window.matches_media("(max-width: 1000px)")
+    :beside => Window.matches_media("(min-width: 1100px)") and is_wide_and_low()
+    :three_columns => true
+  }
+}
+
+// The tests' simulated browser can't answer a media query about this, and Chromium is far slower.
+fn is_wide_and_low() -> Bool {
+  (width, height) = Window.size()
+  10 * width >= 19 * height
 }
 
 data Fit { layout: PageLayout, is_slim: Bool, has_room_for_tool_names: Bool }
@@ -37,8 +47,8 @@ pub live has_room_for_tool_names = @fit.has_room_for_tool_names
 pub fn fit_window() { @fit = measure() }
 
 fn measure() -> Fit {
-  layout = PageLayout.all.first_where(layout => Window.matches_media(media_query(layout)))
-    else panic("every window matches the last layout")
+  layout = PageLayout.all.first_where(layout => suits_window(layout))
+    else panic("the last layout suits every window")
   Fit {
     layout,
     is_slim: layout == :upright and Window.matches_media("(max-width: 520px)"),
